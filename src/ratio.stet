@@ -1,0 +1,75 @@
+// Exact frequency ratios, as primes raised to fractional powers.
+import ./primes { Product, combine }
+
+// The `root`th root of `product`. One ratio can be written with different roots, so compare two by
+// `equals`, and not by `==`.
+pub data Ratio { product: Product, root: Root = 1 }
+
+pub type Root = Int where it > 0
+
+pub data Fraction { numerator: Int, denominator: Root }
+
+fn lowest_terms(numerator: Int, denominator: Int) -> Fraction {
+  common = numerator.gcd(denominator) * denominator.sign()
+  Fraction { numerator: numerator / common, denominator: denominator / common }
+}
+
+pub Fraction is Shown {
+  fn text(self) -> Text {
+    if @denominator == 1 { "{@numerator}" } else { "{@numerator}/{@denominator}" }
+  }
+}
+
+pub fn Ratio.is_one(self) -> Bool {
+  claim result == every prime: Int { @product.power(prime) == 0 }
+
+  @product.is_one()
+}
+
+pub fn Ratio.equals(self, other: Ratio) -> Bool {
+  claim result == every prime: Int {
+    other.root * @product.power(prime) == @root * other.product.power(prime)
+  }
+
+  combine(@product, other.root, other.product, 0 - @root).is_one()
+}
+
+pub fn Ratio.inverse(self) -> Ratio {
+  Ratio { product: combine(@product, -1, Product.one(), 0), root: @root }
+}
+
+pub fn Ratio.times(self, other: Ratio) -> Ratio {
+  root = @root / @root.gcd(other.root) * other.root
+  Ratio { product: combine(@product, root / @root, other.product, root / other.root), root }
+}
+
+// Returns the power to which `unit` has to be raised to give this ratio, if there is one.
+pub fn Ratio.as_power_of(self, unit: Product) -> Fraction? {
+  prime = try unit.primes().first()
+  power = lowest_terms(@product.power(prime), @root * unit.power(prime))
+  raised = combine(unit, power.numerator, Product.one(), 0)
+  if @equals(Ratio { product: raised, root: power.denominator }) { power } else { none }
+}
+
+// The ratio's approximate size, of which an octave has 1,200. It's for showing and ranking ratios,
+// and must never decide whether one is pure.
+pub fn Ratio.cents(self) -> F64 {
+  var octaves = 0.0
+  for prime in @product.primes() { octaves += F64(@product.power(prime)) * F64(prime).log2() }
+  1200.0 * octaves / F64(@root)
+}
+
+// The exact form, as in 2^-1 * 5^(3/4).
+pub Ratio is Shown {
+  fn text(self) -> Text {
+    if @is_one() { return "1" }
+
+    factors = @product.primes().map(prime => {
+      power = lowest_terms(@product.power(prime), @root)
+      if power.denominator > 1 { return "{prime}^({power})" }
+      if power.numerator == 1 { "{prime}" } else { "{prime}^{power}" }
+    })
+
+    factors.join(" * ")
+  }
+}
