@@ -1,0 +1,140 @@
+// Reads a sheet of wishes. README.md describes the format.
+import big
+import ./keyboard { Interval, Note }
+import ./primes { Product, Term }
+import ./wishes { Kind, Wish }
+
+pub type Hertz = F64 where 20.0 <= it <= 20_000.0  // what can be heard
+
+// The note that's tuned first, and its frequency in the octave from middle C upward.
+pub data Reference { note: Note, hertz: Hertz }
+
+const concert_pitch = Reference { note: 9, hertz: 440.0 }
+
+pub data Sheet { reference: Reference, wishes: List<Wish> }
+
+pub data Mistake { line: Int, problem: Problem }
+
+pub type Problem =
+  | unknown_word(Text)
+  | not_a_note(Text)
+  | not_an_interval(Text)
+  | same_key(Text)
+  | not_a_ratio(Text)
+  | needs_ratio(Text)
+  | wrong_size(Text)
+  | nothing_pure
+  | nothing_to_share
+  | bad_pitch
+  | second_pitch
+
+pub fn Problem.message(self) -> Text {
+  match self {
+    :unknown_word(word) => "a line begins with pure, equal or pitch, and not with '{word}'"
+    :not_a_note(word) => "'{word}' isn't a note, such as C, F# or Bb"
+    :not_an_interval(word) => "'{word}' isn't an interval, such as C-G or C-D=9/8"
+    :same_key(name) => "{name} names one key twice, and octaves are always pure"
+    :not_a_ratio(word) => "'{word}' isn't a ratio, such as 9/8, of whole numbers from 1 to "
+      + Int(u32.max_value()).with_commas()
+    :needs_ratio(name) => "{name} has several pure ratios, so say which, as in C-D=9/8"
+    :wrong_size(label) =>
+      "in {label}, the ratio is a semitone or more from the step up between " + "those keys"
+    :nothing_pure => "pure needs at least one interval"
+    :nothing_to_share => "equal needs at least two intervals to share the error"
+    :bad_pitch => "pitch needs a note and a frequency from 20 to 20000 Hz, as in: pitch A 415"
+    :second_pitch => "only one note can be given a pitch"
+  }
+}
+
+pub fn parse(text: Str) -> Sheet {
+  var reference: Reference? = none, all_wishes = List<Wish>()
+  for index, content in text.trim_prefix("\u{feff}").lines() {
+    line = index + 1
+    words = words_before_comment(content)
+    [keyword, ..] = words else continue
+    {
+      if Kind.from_name(keyword) is some(kind) {
+        all_wishes.append(parse_wishes(line, kind, words[1..]))
+      } else if keyword == "pitch" {
+        if reference is not none { fail Problem.second_pitch }
+        reference = parse_reference(words[1..])
+      } else {
+        fail Problem.unknown_word(keyword)
+      }
+    } catch problem {
+      fail Mistake { line, problem }
+    }
+  }
+
+  Sheet { reference: reference else concert_pitch, wishes: all_wishes }
+}
+
+// A # inside a word is a sharp, so only one that begins a word starts a comment.
+fn words_before_comment(content: Str) -> List<Text> {
+  var words = List<Text>()
+  for word in content.words() {
+    if word.starts_with("#") { break }
+    words.push(word)
+  }
+
+  words
+}
+
+fn parse_reference(words: [Text]) -> Reference {
+  [name, number] = words else fail Problem.bad_pitch
+  frequency = number.to_float() else fail Problem.bad_pitch
+  Reference { note: parse_note(name), hertz: Hertz.of(frequency) else fail Problem.bad_pitch }
+}
+
+fn parse_wishes(line: Int, kind: Kind, words: [Text]) -> List<Wish> {
+  found = words.flat_map(word => parse_chain(line, kind, word))
+  match kind {
+    :pure => if found.is_empty() { fail Problem.nothing_pure }
+    :equal => if found.size < 2 { fail Problem.nothing_to_share }
+  }
+
+  found
+}
+
+// Reads a word such as C-G, C-G-D-A or C-D-E=9/8, which has a wish for each step.
+fn parse_chain(line: Int, kind: Kind, word: Str) -> List<Wish> {
+  (chain, written_ratio) = word.cut('=')
+  names = chain.split('-').list()
+  if names.size < 2 or names.has("") { fail Problem.not_an_interval(word) }
+
+  var found = List<Wish>()
+  for step in 1..names.size {
+    name = "{names[step - 1]}-{names[step]}"
+    interval = Interval { from: parse_note(names[step - 1]), to: parse_note(names[step]) }
+    if interval.from == interval.to { fail Problem.same_key(name) }
+
+    (numerator, denominator) = if written_ratio is some(ratio) {
+      parse_ratio(ratio) else fail Problem.not_a_ratio(ratio)
+    } else {
+      wishes.usual_ratio(interval.semitones()) else fail Problem.needs_ratio(name)
+    }
+
+    label = "{name}={numerator}/{denominator}"
+    if not is_near(numerator, denominator, interval.semitones()) { fail Problem.wrong_size(label) }
+    found.push(Wish { line, kind, interval, pure: Product.of(numerator, denominator), label })
+  }
+
+  found
+}
+
+fn parse_note(name: Str) -> Note { keyboard.parse_note(name) else fail Problem.not_a_note(name) }
+
+fn parse_ratio(text: Str) -> (Term, Term)? {
+  (above, below) = text.cut('/')
+  (try parse_term(above), try parse_term(try below))
+}
+
+fn parse_term(digits: Str) -> Term? { Term.of(try digits.parse_digits(10)) }
+
+// Whether a ratio is less than an equal semitone from this many of them. One that isn't belongs to
+// other keys, or is upside down. Twelfth powers are compared, which keeps the test exact.
+fn is_near(numerator: Term, denominator: Term, semitones: Note) -> Bool {
+  ratio = big.Nat.from_u64(numerator).pow(12)
+  keys = big.Nat.from_u64(denominator).pow(12).shl(semitones)
+  ratio.compare(keys.shl(1)) < 0 and keys.compare(ratio.shl(1)) < 0
+}

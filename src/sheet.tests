@@ -1,0 +1,68 @@
+fn summary(text: Str) -> Text {
+  parse(text).wishes.map(wish => "{wish.line} {wish.kind.name} {wish.label}").join(", ")
+}
+
+fn problem_in(text: Str) -> Problem? {
+  _ = parse(text) catch mistake { return mistake.problem }
+  none
+}
+
+expect summary("") == ""
+expect summary("pure C-G-D Ab-C") == "1 pure C-G=3/2, 1 pure G-D=3/2, 1 pure Ab-C=5/4"
+expect summary("equal C-D-E=9/8") == "1 equal C-D=9/8, 1 equal D-E=9/8"
+
+expect summary("pure C-Eb C-F C-Ab C-A C-Eb=7/6")
+  == "1 pure C-Eb=6/5, 1 pure C-F=4/3, 1 pure C-Ab=8/5, 1 pure C-A=5/3, 1 pure C-Eb=7/6"
+
+test "comments, blank lines, tabs and what Windows adds are skipped, but sharps aren't" {
+  expect summary("\u{feff}# plan\r\n\r\n\tpure  F#-C# # not B-F#\r\n") == "3 pure F#-C#=3/2"
+}
+
+test "a wish holds its keys and its ratio" {
+  wish = parse("pure G-F=7/4").wishes[0]
+  expect wish.interval == Interval { from: 7, to: 5 }
+  expect wish.pure.primes() == [2, 7] and wish.pure.power(2) == -2 and wish.pure.power(7) == 1
+}
+
+expect parse("").reference == Reference { note: 9, hertz: 440.0 }
+expect parse("pitch C 261.5").reference == Reference { note: 0, hertz: 261.5 }
+
+expect parse("pure C-G\n\nwide C-E") fails Mistake { line: 3, problem: :unknown_word("wide") }
+expect problem_in("pure C-H") == :not_a_note("H")
+expect problem_in("pure G#-Ab") == :same_key("G#-Ab")
+expect problem_in("pure # C-G") == :nothing_pure
+expect problem_in("equal C-G") == :nothing_to_share
+expect problem_in("pitch A 440\npitch C 256") == :second_pitch
+
+test "an interval needs two notes" {
+  word = each("C", "C-", "-G", "C--G", "=3/2", "3/2")
+  expect problem_in("pure {word}") == :not_an_interval(word)
+}
+
+test "no ratio is guessed where there are rivals" {
+  name = each("C-C#", "C-D", "C-F#", "C-Bb", "C-B")
+  expect problem_in("pure {name}") == :needs_ratio(name)
+}
+
+test "a ratio is two whole numbers in range" {
+  ratio = each("", "3", "3/0", "0/2", "-3/-2", "1.5/1", "3/2/1", "3:2", "4294967296/2863311531")
+  expect problem_in("pure C-G={ratio}") == :not_a_ratio(ratio)
+}
+
+test "a ratio has to suit its keys" {
+  label = each("C-G=2/3", "G-C=3/2", "C-G=8/5", "C-G=7/5", "C-C#=1/1", "C-B=2/1")
+  expect problem_in("pure {label}") == :wrong_size(label)
+}
+
+expect problem_in("pure C-G=19/12 C-G=17/12 C-G=4294967295/2863311530") is none
+
+test "a pitch is one note and a frequency that can be heard" {
+  rest = each("", "A", "A 440 Hz", "A x", "A 19.9", "A 20001", "A -440", "A nan", "A inf")
+  expect problem_in("pitch {rest}") == :bad_pitch
+}
+
+test "a damaged sheet is read or refused, without a panic" (position: u8, replacement: Char) {
+  var chars = "pitch A 415 # low\npure C-E♭=7/6\nequal C-G-D B-F#\n".char_list()
+  chars[Int(position) % chars.size] = replacement
+  _ = problem_in(chars.map(char => "{char}").join(""))
+}

@@ -1,0 +1,31 @@
+// What the musician asks for.
+import ./keyboard { Interval }
+import ./primes { Product }
+
+pub type Kind = pure | equal
+
+// A wish about one interval, whose *error* is its size divided by its pure ratio. A `pure` wish
+// wants no error. An `equal` one wants the same error as the other `equal` wishes on its line.
+pub data Wish {
+  line: Int,
+  kind: Kind,
+  interval: Interval,
+  pure: Product,
+  label: Text,  // the interval in her own spelling and its ratio, as in Ab-Eb=3/2
+}
+
+pub fn Wish.shares_error_with(self, other: Wish) -> Bool {
+  @kind == :equal and other.kind == :equal and @line == other.line
+}
+
+// The pure ratio of an interval of this many semitones, if musicians agree on one. They don't for
+// seconds, sevenths or the tritone.
+pub table usual_ratio(semitones: keyboard.Note) -> (primes.Term, primes.Term)? {
+  3    => (6, 5)
+  4    => (5, 4)
+  5    => (4, 3)
+  7    => (3, 2)
+  8    => (8, 5)
+  9    => (5, 3)
+  else => none
+}
