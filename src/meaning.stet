@@ -1,0 +1,35 @@
+// What it means for a tuning to grant wishes. The solver's claims are stated in these words, which
+// use nothing of the solver's.
+//
+// Two products of primes are equal just if each prime has the same exponent in both. So a tuning
+// grants a wish just if it does so for each prime, and the claims look at one prime at a time.
+import ./keyboard { Interval }
+import ./wishes { Wish }
+
+// One prime's part in any tuning at all: its exponent in a note's pitch is `powers[note] / root`.
+//
+// With a root of 0, octaves and pure ratios drop out below. `powers` is then a way to move the
+// notes, which "grants" wishes if it can be added to any tuning without breaking them.
+pub spec data Candidate { prime: Int, root: Int, powers: List<Int> }
+  where powers.size == 12 and Int.min_value() <= prime <= Int.max_value()
+
+// The exponent of the prime in an interval's ratio, times the root.
+pub spec fn Candidate.size(self, interval: Interval) -> Int {
+  octave = if interval.to < interval.from and @prime == 2 { @root } else { 0 }
+  @powers[interval.to] - @powers[interval.from] + octave
+}
+
+pub spec fn Candidate.error(self, wish: Wish) -> Int {
+  @size(wish.interval) - @root * wish.pure.power(@prime)
+}
+
+pub spec fn Candidate.grants(self, list: [Wish]) -> Bool {
+  every wish in list {
+    match wish.kind {
+      :pure => @error(wish) == 0
+      :equal => every other in list {
+        if other.kind == :equal and other.line == wish.line { @error(other) == @error(wish) }
+      }
+    }
+  }
+}
