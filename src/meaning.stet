@@ -4,7 +4,7 @@
 // Two products of primes are equal just if each prime has the same exponent in both. So a tuning
 // grants a wish just if it does so for each prime, and the claims look at one prime at a time.
 import ./keyboard { Interval }
-import ./wishes { Wish }
+import ./wishes { Aim, Wish }
 
 // One prime's part in any tuning at all: its exponent in a note's pitch is `powers[note] / root`.
 //
@@ -19,17 +19,45 @@ pub spec fn Candidate.size(self, interval: Interval) -> Int {
   @powers[interval.to] - @powers[interval.from] + octave
 }
 
-pub spec fn Candidate.error(self, wish: Wish) -> Int {
-  @size(wish.interval) - @root * wish.pure.power(@prime)
+pub spec fn Candidate.error(self, aim: Aim) -> Int {
+  @size(aim.interval) - @root * aim.pure.power(@prime)
 }
 
 pub spec fn Candidate.grants(self, list: [Wish]) -> Bool {
   every wish in list {
     match wish.kind {
-      :pure => @error(wish) == 0
+      :pure => @error(wish.aim) == 0
       :equal => every other in list {
-        if other.kind == :equal and other.line == wish.line { @error(other) == @error(wish) }
+        if other.kind == :equal and other.line == wish.line {
+          @error(other.aim) == @error(wish.aim)
+        }
       }
     }
+  }
+}
+
+// No tuning grants all of these wishes, because some prime's exponents can't be made to fit.
+pub spec fn is_impossible(list: [Wish]) -> Bool {
+  any prime: Int {
+    every tuning: Candidate {
+      if tuning.prime == prime and tuning.root > 0 { not tuning.grants(list) }
+    }
+  }
+}
+
+// The notes can be moved in a way that changes this interval and keeps all of these wishes.
+pub spec fn is_free(interval: Interval, list: [Wish]) -> Bool {
+  any move: Candidate {
+    move.root == 0 and move.grants(list) and move.size(interval) != 0
+  }
+}
+
+// Asking for more never makes wishes possible.
+pub proof fn stays_impossible(fewer: [Wish], more: [Wish]) {
+  require every wish in fewer { more.has(wish) }
+  claim if is_impossible(fewer) { is_impossible(more) }
+
+  prove every tuning: Candidate {
+    if tuning.grants(more) { tuning.grants(fewer) }
   }
 }

@@ -2,7 +2,7 @@
 import big
 import ./keyboard { Interval, Note }
 import ./primes { Product, Term }
-import ./wishes { Kind, Wish }
+import ./wishes { Aim, Kind, Wish }
 
 pub type Hertz = F64 where 20.0 <= it <= 20_000.0  // what can be heard
 
@@ -116,7 +116,8 @@ fn parse_chain(line: Int, kind: Kind, word: Str) -> List<Wish> {
 
     label = "{name}={numerator}/{denominator}"
     if not is_near(numerator, denominator, interval.semitones()) { fail Problem.wrong_size(label) }
-    found.push(Wish { line, kind, interval, pure: Product.of(numerator, denominator), label })
+    aim = Aim { interval, pure: Product.of(numerator, denominator) }
+    found.push(Wish { line, kind, aim, label })
   }
 
   found

@@ -19,9 +19,9 @@ test "comments, blank lines, tabs and what Windows adds are skipped, but sharps 
 }
 
 test "a wish holds its keys and its ratio" {
-  wish = parse("pure G-F=7/4").wishes[0]
-  expect wish.interval == Interval { from: 7, to: 5 }
-  expect wish.pure.primes() == [2, 7] and wish.pure.power(2) == -2 and wish.pure.power(7) == 1
+  aim = parse("pure G-F=7/4").wishes[0].aim
+  expect aim.interval == Interval { from: 7, to: 5 }
+  expect aim.pure.primes() == [2, 7] and aim.pure.power(2) == -2 and aim.pure.power(7) == 1
 }
 
 expect parse("").reference == Reference { note: 9, hertz: 440.0 }

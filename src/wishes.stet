@@ -4,13 +4,15 @@ import ./primes { Product }
 
 pub type Kind = pure | equal
 
-// A wish about one interval, whose *error* is its size divided by its pure ratio. A `pure` wish
-// wants no error. An `equal` one wants the same error as the other `equal` wishes on its line.
+// An interval, and the ratio at which it's pure. Its *error* is its size divided by that ratio.
+pub data Aim { interval: Interval, pure: Product }
+
+// A wish about one interval. A `pure` wish wants no error, and an `equal` one wants the same error
+// as the other `equal` wishes on its line.
 pub data Wish {
   line: Int,
   kind: Kind,
-  interval: Interval,
-  pure: Product,
+  aim: Aim,
   label: Text,  // the interval in her own spelling and its ratio, as in Ab-Eb=3/2
 }
 

@@ -1,0 +1,103 @@
+// A plain model of the solver for tests to compare with, and sheets to try it on. It works in
+// cents, by textbook elimination, with an unknown for each note and for each line's shared error.
+
+pub type Key = Int where 0 <= it < 12
+
+table Step    | semitones: Int | numerator: Int | denominator: Int {
+  fifth       | 7              | 3              | 2
+  fourth      | 5              | 4              | 3
+  major_third | 4              | 5              | 4
+  minor_third | 3              | 6              | 5
+  tone        | 2              | 9              | 8
+  seventh     | 10             | 7              | 4
+}
+
+pub data Named { from: Key, step: Step }
+pub type Line = pure(Named) | pair(Named, Named) | triple(Named, Named, Named)
+
+// One named interval, with its line's number from 1.
+pub data Item { line: Int, is_pure: Bool, named: Named }
+
+const keys: List<Text> = ["C", "Db", "D", "D#", "E", "F", "Gb", "G", "Ab", "A", "A#", "B"]
+
+fn Named.to(self) -> Key { (@from + @step.semitones) % 12 }
+
+pub fn Named.word(self) -> Text {
+  "{keys[@from]}-{keys[@to()]}={@step.numerator}/{@step.denominator}"
+}
+
+fn Line.members(self) -> List<Named> {
+  match self {
+    :pure(a) => [a]
+    :pair(a, b) => [a, b]
+    :triple(a, b, c) => [a, b, c]
+  }
+}
+
+pub fn sheet_text(lines: [Line]) -> Text {
+  texts = lines.map(line => {
+    keyword = if line is :pure(_) { "pure" } else { "equal" }
+    "{keyword} {line.members().map(named => named.word()).join(" ")}\n"
+  })
+
+  texts.join("")
+}
+
+pub fn items(lines: [Line]) -> List<Item> {
+  var all = List<Item>()
+  for index, line in lines {
+    for named in line.members() {
+      all.push(Item { line: index + 1, is_pure: line is :pure(_), named })
+    }
+  }
+
+  all
+}
+
+const tolerance = 0.000001
+
+// Equations in echelon form. Each row is its unknowns' coefficients, and then what they add up to.
+pub type System { width: Int, rows: List<(Int, List<F64>)> }
+
+fn System.reduce(self, take row: List<F64>) -> List<F64> {
+  var rest = row
+  for (column, pivot) in @rows {
+    factor = rest[column] / pivot[column]
+    for at in 0..=@width { rest[at] -= factor * pivot[at] }
+  }
+
+  rest
+}
+
+// The equation which says that the step up from one key to another is this many cents.
+fn System.equation(self, from: Key, to: Key, cents: F64) -> List<F64> {
+  var row = List.filled(@width + 1, 0.0)
+  row[to] += 1.0
+  row[from] -= 1.0
+  row[@width] = if to < from { cents - 1200.0 } else { cents }
+  row
+}
+
+// Returns none if the items can't all hold.
+pub fn solve(all: [Item]) -> System? {
+  var system = System { width: 13 + (all.map(item => item.line).max() else 0), rows: [] }
+  for item in all {
+    step = item.named.step
+    pure = 1200.0 * (F64(step.numerator) / F64(step.denominator)).log2()
+    var row = system.equation(item.named.from, item.named.to(), pure)
+    if not item.is_pure { row[12 + item.line] = -1.0 }
+
+    rest = system.reduce(row)
+    column = rest.find_where(value => value.abs() > tolerance) else continue
+    if column == system.width { return none }
+    system.rows.push((column, rest))
+  }
+
+  system
+}
+
+// Returns none if the interval is free.
+pub fn System.cents(self, from: Key, to: Key) -> F64? {
+  rest = @reduce(@equation(from, to, 0.0))
+  if rest[..@width].any(value => value.abs() > tolerance) { none } else { -rest[@width] }
+}

@@ -1,0 +1,170 @@
+// Solves wishes for the twelve notes.
+part proofs/tuning
+
+import ./formula { Base, Formula, combine }
+import ./keyboard { Interval, Note }
+import ./meaning { Candidate, is_free, is_impossible }
+import ./pitches { Pitches }
+import ./ratio { Ratio }
+import ./wishes { Aim, Wish }
+
+pub type Tuning { pub readonly granted: List<Wish>, pitches: Pitches }
+  // The wishes hold, whatever the unknown notes are given.
+  claim every base: Base { @pitches.column(base).grants(@granted) }
+  // Nothing is assumed beyond the wishes: the formulas fit every tuning that grants them.
+  claim every tuning: Candidate {
+    if tuning.grants(@granted) { @pitches.describe(tuning) }
+  }
+
+// The wishes before position `at` can hold, but they leave that one too wide by `miss`.
+pub data Clash { at: Size, miss: Ratio }
+
+pub fn solve(list: [Wish]) -> Tuning {
+  claim if succeeds { result.granted == list and not is_impossible(list) }
+  claim if fails Clash { at, .. } {
+    at < list.size and is_impossible(list[..at + 1]) and not is_impossible(list[..at])
+  }
+
+  var tuning = Tuning { granted: [], pitches: Pitches.unknown() }
+  for at, wish in list {
+    invariant tuning.granted == list[..at]
+
+    proof is_possible(tuning)
+    if tuning.grant(wish) is some(miss) { fail Clash { at, miss } }
+  }
+
+  proof is_possible(tuning)
+  tuning
+}
+
+// Adds a wish. If it can't hold beside the others, this returns how much it misses by.
+fn Tuning.grant(edit self, wish: Wish) -> Ratio? {
+  claim if result is none {
+    @granted == old @granted + [wish]
+  } else {
+    is_impossible(old @granted + [wish])
+  }
+
+  // The first `equal` wish of a line is its own partner, and so asks for nothing.
+  partner = @granted.last_where(other => other.shares_error_with(wish)) else wish
+  gap = gap_of(@pitches, wish, partner)
+  prove every tuning: Candidate {
+    tuning.grants(@granted + [wish])
+      == (tuning.grants(@granted) and gap_in(tuning, wish, partner) == 0)
+  } by {
+    grants_one_more(tuning, @granted, wish, partner)
+  }
+
+  if gap.unknown_note() is some(note) {
+    narrowed = @pitches.eliminate(note, gap)
+    prove every base: Base { narrowed.column(base).grants(@granted + [wish]) } by {
+      keeps_wishes(@pitches, narrowed, note, gap, base, @granted)
+      closes_gap(@pitches, narrowed, note, gap, base, wish, partner)
+    }
+
+    @pitches = narrowed
+  } else if not gap.known.is_one() {
+    return Ratio { product: gap.known, root: @pitches.root }
+  }
+
+  @granted.push(wish)
+  none
+}
+
+// Returns what has to be 1 for a wish to hold.
+fn gap_of(known: Pitches, wish: Wish, partner: Wish) -> Formula {
+  claim every base: Base {
+    result.power(base) == gap_in(known.column(base), wish, partner)
+  }
+
+  claim every tuning: Candidate {
+    if known.describe(tuning) {
+      result.value(tuning) == known.root * gap_in(tuning, wish, partner)
+    }
+  }
+
+  match wish.kind {
+    :pure => known.error(wish.aim)
+    :equal => combine(known.error(wish.aim), 1, known.error(partner.aim), -1)
+  }
+}
+
+// Returns an interval's exact ratio, or none if the wishes leave it free.
+pub fn Tuning.size(self, interval: Interval) -> Ratio? {
+  claim (result is none) == is_free(interval, @granted)
+  claim if result is some(size) {
+    every tuning: Candidate {
+      if tuning.grants(@granted) {
+        size.product.power(tuning.prime) * tuning.root == size.root * tuning.size(interval)
+      }
+    }
+  }
+
+  proof unknowns_are_free(self, interval)
+  @settled(@pitches.size(interval))
+}
+
+// Returns an interval's ratio divided by its pure one, or none if the wishes leave it free.
+pub fn Tuning.error(self, aim: Aim) -> Ratio? {
+  claim (result is none) == is_free(aim.interval, @granted)
+  claim if result is some(error) {
+    every tuning: Candidate {
+      if tuning.grants(@granted) {
+        error.product.power(tuning.prime) * tuning.root == error.root * tuning.error(aim)
+      }
+    }
+  }
+
+  proof unknowns_are_free(self, aim.interval)
+  @settled(@pitches.error(aim))
+}
+
+fn Tuning.settled(self, size: Formula) -> Ratio? {
+  claim if result is none {
+    any note in 0..12 { size.power(:note(note)) != 0 }
+  }
+
+  if size.unknown_note() is not none { return none }
+  Ratio { product: size.known, root: @pitches.root }
+}
+
+// Rule 1, as the report sees it: a pure wish has no error, and partners have the same one.
+pub proof fn wishes_hold(tuning: Tuning, wish: Wish, other: Wish) {
+  require tuning.granted.has(wish), tuning.granted.has(other)
+  claim if wish.kind == :pure { tuning.error(wish.aim) is some(error) and error.is_one() }
+  claim if wish.kind == :equal and other.kind == :equal and wish.line == other.line {
+    if tuning.error(wish.aim) is some(error) {
+      tuning.error(other.aim) is some(same) and error.equals(same)
+    }
+  }
+
+  error_by_columns(tuning, wish.aim)
+  error_by_columns(tuning, other.aim)
+  if wish.shares_error_with(other) {
+    prove every base: Base {
+      tuning.pitches.column(base).error(wish.aim) == tuning.pitches.column(base).error(other.aim)
+    }
+  }
+}
+
+// Rule 2: an interval and its inversion make exactly an octave.
+pub proof fn octaves_are_pure(tuning: Tuning, low: Note, high: Note) {
+  require low != high
+  claim if tuning.size(Interval { from: low, to: high }) is some(up) {
+    tuning.size(Interval { from: high, to: low }) is some(rest)
+      and rest.root == up.root
+      and every prime: Int {
+        up.product.power(prime) + rest.product.power(prime) == if prime == 2 { up.root } else { 0 }
+      }
+  }
+
+  size_by_columns(tuning, Interval { from: low, to: high })
+  size_by_columns(tuning, Interval { from: high, to: low })
+}
+
+// Rule 2: twelve fifths make exactly seven octaves in any tuning at all. By the claims of `size`,
+// that covers the ratios that it returns, and whatever the free ones are later given.
+pub proof fn fifths_make_seven_octaves(tuning: Candidate) {
+  claim range_list(0, 12).sum(from => tuning.size(Interval.above(from, 7)))
+    == if tuning.prime == 2 { 7 * tuning.root } else { 0 }
+}
