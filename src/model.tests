@@ -22,6 +22,8 @@ const keys: List<Text> = ["C", "Db", "D", "D#", "E", "F", "Gb", "G", "Ab", "A", 
 
 fn Named.to(self) -> Key { (@from + @step.semitones) % 12 }
 
+fn Named.pure_cents(self) -> F64 { 1200.0 * (F64(@step.numerator) / F64(@step.denominator)).log2() }
+
 pub fn Named.word(self) -> Text {
   "{keys[@from]}-{keys[@to()]}={@step.numerator}/{@step.denominator}"
 }
@@ -82,9 +84,7 @@ fn System.equation(self, from: Key, to: Key, cents: F64) -> List<F64> {
 pub fn solve(all: [Item]) -> System? {
   var system = System { width: 13 + (all.map(item => item.line).max() else 0), rows: [] }
   for item in all {
-    step = item.named.step
-    pure = 1200.0 * (F64(step.numerator) / F64(step.denominator)).log2()
-    var row = system.equation(item.named.from, item.named.to(), pure)
+    var row = system.equation(item.named.from, item.named.to(), item.named.pure_cents())
     if not item.is_pure { row[12 + item.line] = -1.0 }
 
     rest = system.reduce(row)
@@ -100,4 +100,9 @@ pub fn solve(all: [Item]) -> System? {
 pub fn System.cents(self, from: Key, to: Key) -> F64? {
   rest = @reduce(@equation(from, to, 0.0))
   if rest[..@width].any(value => value.abs() > tolerance) { none } else { -rest[@width] }
+}
+
+// Returns how many cents wider than pure an interval is, or none if it's free.
+pub fn System.error(self, named: Named) -> F64? {
+  (try @cents(named.from, named.to())) - named.pure_cents()
 }

@@ -1,0 +1,69 @@
+// Finds the circle of wishes that's to blame when they can't all hold.
+import ./meaning { is_impossible, stays_impossible }
+import ./ratio { Ratio }
+import ./tuning { Clash }
+import ./wishes { Wish }
+
+// The wishes are in the sheet's order. If the others hold, the last one is too wide by `miss`.
+pub data Circle { members: List<Wish>, miss: Ratio }
+
+// Returns none if the wishes can all hold. If there are several circles, this finds one of those
+// that close first in the sheet.
+pub fn find(list: [Wish]) -> Circle? {
+  claim (result is not none) == is_impossible(list)
+  claim if result is some(circle) {
+    is_impossible(circle.members)
+      and every member in circle.members { list.has(member) }
+      and every at in 0..circle.members.size { not is_impossible(circle.members.without(at)) }
+  }
+
+  // Each round grants the members found so far, and then the suspects until one of them clashes.
+  // That one is a member, and the suspects after it aren't needed.
+  var members = List<Wish>(), suspects = list
+  loop {
+    invariant is_impossible(members + suspects) == is_impossible(list)
+    invariant every wish in members + suspects { list.has(wish) }
+    invariant every at in 0..members.size { not is_impossible(members.without(at) + suspects) }
+    decreases suspects.size
+
+    clash = try first_clash(copy members + suspects)
+    if clash.at < members.size { return Circle { members, miss: clash.miss } }
+
+    culprit = clash.at - members.size
+    proof every_member_is_needed(members, suspects, culprit)
+    members.insert(0, suspects[culprit])
+    suspects = suspects[..culprit]
+  }
+}
+
+fn first_clash(list: [Wish]) -> Clash? {
+  claim (result is not none) == is_impossible(list)
+  claim if result is some(clash) {
+    clash.at < list.size
+      and is_impossible(list[..clash.at + 1])
+      and not is_impossible(list[..clash.at])
+  }
+
+  _ = tuning.solve(list) catch clash {
+    proof stays_impossible(list[..clash.at + 1], list)
+    return clash
+  }
+
+  none
+}
+
+proof fn every_member_is_needed(members: [Wish], suspects: [Wish], culprit: Int) {
+  require 0 <= culprit < suspects.size
+  require every at in 0..members.size { not is_impossible(members.without(at) + suspects) }
+  require not is_impossible((members + suspects)[..members.size + culprit])
+
+  spec more = [suspects[culprit]] + members
+  claim every at in 0..more.size { not is_impossible(more.without(at) + suspects[..culprit]) } by {
+    if at == 0 {
+      prove more.without(0) + suspects[..culprit] == (members + suspects)[..members.size + culprit]
+    } else {
+      prove more.without(at) == [suspects[culprit]] + members.without(at - 1)
+      stays_impossible(more.without(at) + suspects[..culprit], members.without(at - 1) + suspects)
+    }
+  }
+}
