@@ -22,7 +22,9 @@ const keys: List<Text> = ["C", "Db", "D", "D#", "E", "F", "Gb", "G", "Ab", "A", 
 
 fn Named.to(self) -> Key { (@from + @step.semitones) % 12 }
 
-fn Named.pure_cents(self) -> F64 { 1200.0 * (F64(@step.numerator) / F64(@step.denominator)).log2() }
+fn Named.pure_cents(self) -> F64 {
+  1200.0 * (F64(@step.numerator) / F64(@step.denominator)).log2()
+}
 
 pub fn Named.word(self) -> Text {
   "{keys[@from]}-{keys[@to()]}={@step.numerator}/{@step.denominator}"
