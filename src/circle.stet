@@ -1,4 +1,6 @@
 // Finds the circle of wishes that's to blame when they can't all hold.
+import unicode
+import ./amounts
 import ./meaning { is_impossible, stays_impossible }
 import ./ratio { Ratio }
 import ./tuning { Clash }
@@ -34,6 +36,21 @@ pub fn find(list: [Wish]) -> Circle? {
     members.insert(0, suspects[culprit])
     suspects = suspects[..culprit]
   }
+}
+
+pub fn Circle.report(self) -> Text {
+  last = @members.last() else panic("a circle has members")
+  rows: List<List<Text>> = @members.map(wish => ["  line {wish.line}", wish.kind.name, wish.label])
+  wanted = match last.kind {
+    :pure => "being pure"
+    :equal => "its share of the error"
+  }
+
+  "These wishes form a circle, and can't all hold:\n\n"
+    + unicode.format_table(rows, [])
+    + "\nIf the others hold, {last.label} on line {last.line} misses {wanted}.\n"
+    + "Compared with that, it's {amounts.describe(@miss)}.\n"
+    + "Giving up any one of them breaks this circle.\n"
 }
 
 fn first_clash(list: [Wish]) -> Clash? {

@@ -53,3 +53,20 @@ test "the model can't grant the circle, but can without any one member" (lines: 
   expect others.error(last.named) is some(error)
     and (error - wanted - circle.miss.cents()).abs() < 0.00001
 }
+
+test "a circle that ends with an equal wish is measured from that wish's share" {
+  circle = find(sheet.parse("pure C-G Ab-Eb=40/27\nequal C-G Ab-Eb").wishes) else panic("no circle")
+  expect circle.report() == """
+    These wishes form a circle, and can't all hold:
+
+      line 1  pure   C-G=3/2
+      line 1  pure   Ab-Eb=40/27
+      line 2  equal  C-G=3/2
+      line 2  equal  Ab-Eb=3/2
+
+    If the others hold, Ab-Eb=3/2 on line 2 misses its share of the error.
+    Compared with that, it's 21.51 cents narrow (the syntonic comma).
+    Giving up any one of them breaks this circle.
+
+    """
+}

@@ -2,6 +2,7 @@
 import cli
 import io
 import system
+import ./circle
 import ./scale
 import ./sheet
 import ./tuning
@@ -21,10 +22,9 @@ const bad_input: u8 = 2
 const lost_output: u8 = 3
 
 fn answer(plan: sheet.Sheet) -> (u8, Text) {
-  solved = tuning.solve(plan.wishes) catch _ {
-    return (cannot_hold, "These wishes can't all hold.\n")
-  }
+  if circle.find(plan.wishes) is some(found) { return (cannot_hold, found.report()) }
 
+  solved = tuning.solve(plan.wishes) catch _ { panic("wishes with no circle can all hold") }
   (0, scale.report(solved, plan.reference))
 }
 

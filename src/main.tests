@@ -28,7 +28,21 @@ test "free notes aren't a failure" with scenarios {
 test "wishes that can't all hold give no tuning, and exit with 1" with scenarios {
   with_tool(() => {
     result = run_command("", input: "pure F-C-G-D-A-E\npure C-E\n")
-    expect result == CommandResult { exit_code: 1, stdout: "These wishes can't all hold.\n" }
+    expect result.exit_code == 1 and result.stderr == ""
+    expect result.stdout == """
+      These wishes form a circle, and can't all hold:
+
+        line 1  pure  C-G=3/2
+        line 1  pure  G-D=3/2
+        line 1  pure  D-A=3/2
+        line 1  pure  A-E=3/2
+        line 2  pure  C-E=5/4
+
+      If the others hold, C-E=5/4 on line 2 misses being pure.
+      Compared with that, it's 21.51 cents wide (the syntonic comma).
+      Giving up any one of them breaks this circle.
+
+      """
   })
 }
 
