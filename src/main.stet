@@ -3,6 +3,7 @@ import cli
 import io
 import system
 import ./circle
+import ./intervals
 import ./scale
 import ./sheet
 import ./tuning
@@ -25,7 +26,7 @@ fn answer(plan: sheet.Sheet) -> (u8, Text) {
   if circle.find(plan.wishes) is some(found) { return (cannot_hold, found.report()) }
 
   solved = tuning.solve(plan.wishes) catch _ { panic("wishes with no circle can all hold") }
-  (0, scale.report(solved, plan.reference))
+  (0, "{scale.report(solved, plan.reference)}\n{intervals.report(solved)}")
 }
 
 fn complain(exit_code: u8, message: Str) -> u8 {

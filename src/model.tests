@@ -3,13 +3,13 @@
 
 pub type Key = Int where 0 <= it < 12
 
-table Step    | semitones: Int | numerator: Int | denominator: Int {
-  fifth       | 7              | 3              | 2
-  fourth      | 5              | 4              | 3
-  major_third | 4              | 5              | 4
-  minor_third | 3              | 6              | 5
-  tone        | 2              | 9              | 8
-  seventh     | 10             | 7              | 4
+pub table Step | semitones: Int | numerator: Int | denominator: Int {
+  fifth        | 7              | 3              | 2
+  fourth       | 5              | 4              | 3
+  major_third  | 4              | 5              | 4
+  minor_third  | 3              | 6              | 5
+  tone         | 2              | 9              | 8
+  seventh      | 10             | 7              | 4
 }
 
 pub data Named { from: Key, step: Step }
@@ -107,4 +107,14 @@ pub fn System.cents(self, from: Key, to: Key) -> F64? {
 // Returns how many cents wider than pure an interval is, or none if it's free.
 pub fn System.error(self, named: Named) -> F64? {
   (try @cents(named.from, named.to())) - named.pure_cents()
+}
+
+// Leaves out each line that can't hold beside those before it.
+pub fn without_clashes(lines: [Line]) -> List<Line> {
+  var kept = List<Line>()
+  for line in lines {
+    if solve(items(kept + [line])) is not none { kept.push(line) }
+  }
+
+  kept
 }

@@ -119,6 +119,16 @@ pub fn Tuning.error(self, aim: Aim) -> Ratio? {
   @settled(@pitches.error(aim))
 }
 
+// Rule 3: whether the wishes make an interval exactly pure. This looks at exponents alone.
+pub fn Tuning.is_pure(self, aim: Aim) -> Bool {
+  claim result == every tuning: Candidate {
+    if tuning.grants(@granted) { tuning.error(aim) == 0 }
+  }
+
+  proof error_by_columns(self, aim)
+  @error(aim) is some(error) and error.is_one()
+}
+
 fn Tuning.settled(self, size: Formula) -> Ratio? {
   claim if result is none {
     any note in 0..12 { size.power(:note(note)) != 0 }

@@ -1,0 +1,142 @@
+// How far the fifths and thirds are from pure, and where the leftover error goes.
+import unicode
+import ./amounts
+import ./keyboard { Interval, Note, circle_of_fifths, note_name }
+import ./primes { Product }
+import ./ratio { Ratio }
+import ./tuning { Tuning }
+import ./wishes { Aim }
+
+table Family  | title: Str    | semitones: Note {
+  fifth       | "Fifth"       | 7
+  major_third | "Major third" | 4
+  minor_third | "Minor third" | 3
+}
+
+fn Family.aim(self, from: Note) -> Aim {
+  (numerator, denominator) = wishes.usual_ratio(@semitones) else panic("these have usual ratios")
+  Aim { interval: Interval.above(from, @semitones), pure: Product.of(numerator, denominator) }
+}
+
+pub fn report(solved: Tuning) -> Text {
+  sections = [error_table(solved), leftover(solved), shared_errors(solved), worst(solved)]
+  sections.filter(section => not section.is_empty()).join("\n")
+}
+
+fn error_table(solved: Tuning) -> Text {
+  var rows: List<List<Text>> = [["From"] + Family.all.map(family => "{family.title}")]
+  for from in circle_of_fifths() {
+    rows.push([note_name(from)] + Family.all.map(family => cell(solved, family.aim(from))))
+  }
+
+  "Cents from pure, where + is wide and - is narrow:\n\n"
+    + unicode.format_table(rows, [:left, :right, :right, :right])
+}
+
+fn cell(solved: Tuning, aim: Aim) -> Text {
+  if solved.is_pure(aim) { return "pure" }
+  if solved.error(aim) is some(error) { amounts.brief(error) } else { "free" }
+}
+
+// Intervals that have exactly the same error.
+data Group { error: Ratio, members: List<Interval> }
+
+// A heading, with the intervals that it's about on a line below it.
+fn listing(heading: Str, members: [Interval]) -> Text {
+  "  {heading}:\n    {members.map(interval => "{interval}").join(" ")}\n"
+}
+
+// A family's twelve intervals. The groups are in order from the worst to the best.
+data Survey { groups: List<Group>, free: List<Interval> }
+
+fn survey(solved: Tuning, family: Family) -> Survey {
+  var groups = List<Group>(), free = List<Interval>()
+  for from in circle_of_fifths() {
+    aim = family.aim(from)
+    error = solved.error(aim) else {
+      free.push(aim.interval)
+      continue
+    }
+
+    if groups.find_where(group => group.error.equals(error)) is some(at) {
+      groups[at].members.push(aim.interval)
+    } else {
+      groups.push(Group { error, members: [aim.interval] })
+    }
+  }
+
+  groups.sort_by(group => (group.error.is_one(), -group.error.cents().abs()))
+  Survey { groups, free }
+}
+
+// The errors of all twelve fifths together: seven octaves, divided by twelve pure fifths.
+fn total_error() -> Ratio {
+  Ratio { product: primes.combine(Product.octave(), 7, Product.of(3, 2), -12) }
+}
+
+// What the fifths that are fixed leave for the free ones.
+fn Survey.remainder(self) -> Ratio {
+  var rest = total_error()
+  for group in @groups {
+    for _ in group.members { rest = rest.times(group.error.inverse()) }
+  }
+
+  rest
+}
+
+fn leftover(solved: Tuning) -> Text {
+  fifths = survey(solved, :fifth)
+  var text = "Twelve fifths make exactly seven octaves, so together they're\n"
+    + "{amounts.describe(total_error())}. Each one's part of that:\n"
+  for group in fifths.groups {
+    text += listing(amounts.describe(group.error), group.members)
+  }
+
+  if not fifths.free.is_empty() {
+    text += listing("free, but together {amounts.describe(fifths.remainder())}", fifths.free)
+  }
+
+  text
+}
+
+fn shared_errors(solved: Tuning) -> Text {
+  var text = ""
+  for line in solved.granted.chunks_by(wish => wish.line) {
+    first = line[0]
+    if first.kind != :equal { continue }
+    outcome = if solved.error(first.aim) is some(error) {
+      "each {amounts.describe(error)}"
+    } else {
+      "free"
+    }
+
+    text += "  line {first.line}: {outcome}\n"
+  }
+
+  if text.is_empty() { "" } else { "The errors that you asked to share:\n{text}" }
+}
+
+fn worst(solved: Tuning) -> Text {
+  var text = "", has_free = false
+  for family in Family.all {
+    found = survey(solved, family)
+    if not found.free.is_empty() { has_free = true }
+    top = found.groups.first() else continue
+    if top.error.is_one() { continue }
+
+    // An interval that's as wide as another is narrow is just as bad.
+    for group in found.groups {
+      if group.error.equals(top.error) or group.error.equals(top.error.inverse()) {
+        text += listing("{family.title}, {amounts.describe(group.error)}", group.members)
+      }
+    }
+  }
+
+  heading = if has_free {
+    "The worst intervals, of those that aren't free:"
+  } else {
+    "The worst intervals:"
+  }
+
+  "{heading}\n{if text.is_empty() { "  none\n" } else { text }}"
+}
