@@ -8,12 +8,22 @@ import ./pitches { Pitches }
 import ./ratio { Ratio }
 import ./wishes { Aim, Wish }
 
-pub type Tuning { pub readonly granted: List<Wish>, pitches: Pitches }
+pub type Tuning {
+  pub readonly granted: List<Wish>,
+  pitches: Pitches,
+  partners: Map<Int, Size>,  // for each line, where one of its `equal` wishes is in `granted`
+}
   // The wishes hold, whatever the unknown notes are given.
   claim every base: Base { @pitches.column(base).grants(@granted) }
   // Nothing is assumed beyond the wishes: the formulas fit every tuning that grants them.
   claim every tuning: Candidate {
     if tuning.grants(@granted) { @pitches.describe(tuning) }
+  }
+  claim every line, at in @partners {
+    at < @granted.size and @granted[at].kind == :equal and @granted[at].line == line
+  }
+  claim every wish in @granted {
+    if wish.kind == :equal { @partners.has(wish.line) }
   }
 
 // The wishes before position `at` can hold, but they leave that one too wide by `miss`.
@@ -25,7 +35,7 @@ pub fn solve(list: [Wish]) -> Tuning {
     at < list.size and is_impossible(list[..at + 1]) and not is_impossible(list[..at])
   }
 
-  var tuning = Tuning { granted: [], pitches: Pitches.unknown() }
+  var tuning = Tuning { granted: [], pitches: Pitches.unknown(), partners: Map() }
   for at, wish in list {
     invariant tuning.granted == list[..at]
 
@@ -46,7 +56,7 @@ fn Tuning.grant(edit self, wish: Wish) -> Ratio? {
   }
 
   // The first `equal` wish of a line is its own partner, and so asks for nothing.
-  partner = @granted.last_where(other => other.shares_error_with(wish)) else wish
+  partner = if @partners.get(wish.line) is some(at) { @granted[at] } else { wish }
   gap = gap_of(@pitches, wish, partner)
   prove every tuning: Candidate {
     tuning.grants(@granted + [wish])
@@ -67,6 +77,7 @@ fn Tuning.grant(edit self, wish: Wish) -> Ratio? {
     return Ratio { product: gap.known, root: @pitches.root }
   }
 
+  if wish.kind == :equal { @partners[wish.line] = @granted.size }
   @granted.push(wish)
   none
 }

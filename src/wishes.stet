@@ -16,7 +16,7 @@ pub data Wish {
   label: Text,  // the interval in her own spelling and its ratio, as in Ab-Eb=3/2
 }
 
-pub fn Wish.shares_error_with(self, other: Wish) -> Bool {
+pub spec fn Wish.shares_error_with(self, other: Wish) -> Bool {
   @kind == :equal and other.kind == :equal and @line == other.line
 }
 

@@ -10,10 +10,12 @@ spec fn gap_in(tuning: Candidate, wish: Wish, partner: Wish) -> Int {
 
 // An `equal` wish needs comparing with only one other of its line, since those agree already.
 proof fn grants_one_more(tuning: Candidate, list: [Wish], wish: Wish, partner: Wish) {
-  require if list.any(other => other.shares_error_with(wish)) {
-    list.has(partner) and partner.shares_error_with(wish)
-  } else {
-    partner == wish
+  require if wish.kind == :equal {
+    if list.any(other => other.shares_error_with(wish)) {
+      list.has(partner) and partner.shares_error_with(wish)
+    } else {
+      partner == wish
+    }
   }
 
   claim tuning.grants(list + [wish]) == (tuning.grants(list) and gap_in(tuning, wish, partner) == 0)
