@@ -19,3 +19,20 @@
    note that's reported as free really can move.
 5. My wishes are refused only if they really can't all hold. The circle that I'm shown is made of my
    own wishes, can't hold, and has none in it that isn't to blame.
+
+## Other rules that a user would notice
+- Exact forms and cents are measured from C. If C is free, they're measured from the note whose
+  pitch is given, and lower notes are below 1.
+- A free note that's at a fixed distance from a lower free note is shown as a multiple of that note.
+- A written ratio is refused unless it's less than a semitone from the equal-tempered step between
+  its keys, which catches one that's upside down. Its two numbers go up to 4,294,967,295.
+- A wish between two names of one key, an `equal` line with one interval, a second `pitch` line and
+  a pitch outside 20 to 20,000 Hz are refused. Only the first mistake in a sheet is reported.
+- Wishes that repeat or follow from others are accepted.
+- If there are several circles, one is shown, of those that close earliest in the sheet. It needn't
+  be the shortest.
+- Wishes that leave a note no higher than one to its left are solved, with a warning.
+- The table of errors and the worst intervals cover fifths and thirds, and judge them against 3/2,
+  5/4 and 6/5 even where she wrote another ratio. Exact ties for the worst are all listed.
+- An error below 0.01 cents is shown as `<0.01`, with no direction, and never as pure.
+- The report has one spelling for each key: C# Eb F# G# Bb. A circle is listed in her own spelling.

@@ -12,6 +12,7 @@ test "wishes come from a file or from standard input" with scenarios {
     result = run_command("meantone")
     expect result.exit_code == 0 and result.stderr == ""
     expect result.stdout.contains("\nG     5^(1/4)          696.58  371.19\n")
+    expect result.stdout.contains("\nThe worst intervals:\n  Fifth, 35.68 cents wide")
     expect run_command("", input: meantone) == result
     expect run_command("-", input: meantone) == result
   })
