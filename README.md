@@ -61,10 +61,10 @@ means to grant a wish is set down in src/meaning.stet.
 - A circle is found just if the wishes can't all hold. It's made of your own wishes, it can't hold,
   and it can if any one of them is left out.
 
-These are only tested: reading the wishes, splitting a ratio into primes, the cents and frequencies,
-the amount by which a circle misses, what's left for free fifths, the choice of the worst intervals,
-and turning all of that into text. The tests use historical tunings, and compare random wishes with
-a separate, plain solver.
+These are only tested: reading the wishes, splitting a ratio into primes, measuring the table's
+notes from C, the cents and frequencies, the amount by which a circle misses, what's left for free
+fifths, the choice of the worst intervals, and turning all of that into text. The tests use
+historical tunings, and compare random wishes with a separate, plain solver.
 
 That the solver's divisions come out whole, and that its numbers don't overflow, is checked on every
 run. If either failed, the command would stop with an error.

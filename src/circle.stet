@@ -61,11 +61,7 @@ fn first_clash(list: [Wish]) -> Clash? {
       and not is_impossible(list[..clash.at])
   }
 
-  _ = tuning.solve(list) catch clash {
-    proof stays_impossible(list[..clash.at + 1], list)
-    return clash
-  }
-
+  _ = tuning.solve(list) catch clash { return clash }
   none
 }
 
@@ -76,10 +72,10 @@ proof fn every_member_is_needed(members: [Wish], suspects: [Wish], culprit: Int)
 
   spec more = [suspects[culprit]] + members
   claim every at in 0..more.size { not is_impossible(more.without(at) + suspects[..culprit]) } by {
-    if at == 0 {
-      prove more.without(0) + suspects[..culprit] == (members + suspects)[..members.size + culprit]
-    } else {
+    if at > 0 {
       prove more.without(at) == [suspects[culprit]] + members.without(at - 1)
+
+      // An earlier member was needed beside all of the suspects, so it's needed beside fewer.
       stays_impossible(more.without(at) + suspects[..culprit], members.without(at - 1) + suspects)
     }
   }

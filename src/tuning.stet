@@ -37,8 +37,6 @@ pub fn solve(list: [Wish]) -> Tuning {
 
   var tuning = Tuning { granted: [], pitches: Pitches.unknown(), partners: Map() }
   for at, wish in list {
-    invariant tuning.granted == list[..at]
-
     proof is_possible(tuning)
     if tuning.grant(wish) is some(miss) { fail Clash { at, miss } }
   }
@@ -111,7 +109,6 @@ pub fn Tuning.size(self, interval: Interval) -> Ratio? {
     }
   }
 
-  proof unknowns_are_free(self, interval)
   @settled(@pitches.size(interval))
 }
 
@@ -126,7 +123,6 @@ pub fn Tuning.error(self, aim: Aim) -> Ratio? {
     }
   }
 
-  proof unknowns_are_free(self, aim.interval)
   @settled(@pitches.error(aim))
 }
 
@@ -180,7 +176,6 @@ pub proof fn octaves_are_pure(tuning: Tuning, low: Note, high: Note) {
   }
 
   size_by_columns(tuning, Interval { from: low, to: high })
-  size_by_columns(tuning, Interval { from: high, to: low })
 }
 
 // Rule 2: twelve fifths make exactly seven octaves in any tuning at all. By the claims of `size`,

@@ -32,10 +32,6 @@ proof fn keeps_wishes(
   require every aim: Aim { pitches.is_eliminated(before, after, note, gap, base, aim) }
   require before.column(base).grants(list), before.column(:note(note)).grants(list)
   claim after.column(base).grants(list)
-
-  prove every wish in list {
-    pitches.is_eliminated(before, after, note, gap, base, wish.aim)
-  }
 }
 
 proof fn closes_gap(
@@ -61,13 +57,6 @@ proof fn is_possible(tuning: Tuning) {
   prove every prime: Int { tuning.pitches.column(:prime(prime)).grants(tuning.granted) }
 }
 
-// If an interval's formula has an unknown in it, moving that unknown changes the interval.
-proof fn unknowns_are_free(tuning: Tuning, interval: Interval) {
-  claim every note in 0..12 {
-    if tuning.pitches.column(:note(note)).size(interval) != 0 { is_free(interval, tuning.granted) }
-  }
-}
-
 proof fn size_by_columns(tuning: Tuning, interval: Interval) {
   claim if tuning.size(interval) is some(size) {
     size.root == tuning.pitches.root
@@ -78,10 +67,6 @@ proof fn size_by_columns(tuning: Tuning, interval: Interval) {
   } else {
     any note in 0..12 { tuning.pitches.column(:note(note)).size(interval) != 0 }
   }
-
-  size = tuning.pitches.size(interval)
-  prove every note in 0..12 { size.power(:note(note)) == size.notes[note] }
-  prove every prime: Int { size.power(:prime(prime)) == size.known.power(prime) }
 }
 
 proof fn error_by_columns(tuning: Tuning, aim: Aim) {
@@ -96,6 +81,5 @@ proof fn error_by_columns(tuning: Tuning, aim: Aim) {
   }
 
   error = tuning.pitches.error(aim)
-  prove every note in 0..12 { error.power(:note(note)) == error.notes[note] }
   prove every prime: Int { error.power(:prime(prime)) == error.known.power(prime) }
 }
