@@ -60,6 +60,27 @@ test "a fifth that's off by under a millionth of a cent isn't pure" {
   expect worst(solved).contains("Fifth, under 0.01 cents off")
 }
 
+test "a fifth that's almost pure isn't listed with the pure ones, and is the worst" {
+  solved =
+    solved_from(each("pure C-G G-D=3000000001/2000000000", "pure G-D=3000000001/2000000000 C-G"))
+  almost = "under 0.01 cents off (a factor of 2^-9 * 3^-1 * 5^-9 * 7589 * 395309):\n    G-D\n"
+  expect leftover(solved).contains("  {almost}  pure:\n    C-G\n")
+  expect worst(solved) == "The worst intervals, of those that aren't free:\n  Fifth, {almost}"
+}
+
+test "an interval that's almost as bad as the worst isn't listed" {
+  almost = each("400001/270000", "4000000001/2700000000", "242999/160000", "2429999999/1600000000")
+  expect worst(solved_from("pure C-G=40/27 A-E={almost}")).lines()[1..]
+    == ["  Fifth, 21.51 cents narrow (the syntonic comma):", "    C-G"]
+}
+
+test "a shared error is measured from the ratio that she wrote, and the table from the usual one" {
+  solved = solved_from("equal C-E-G#-C=81/64")
+  expect shared_errors(solved).lines()[1..]
+    == ["  line 1: each 7.82 cents narrow (1/3 of the Pythagorean comma)"]
+  expect cell(solved, Family.major_third.aim(0)) == "+13.69"
+}
+
 test "a wide and a narrow interval can tie for the worst" {
   expect worst(solved_from("pure C-G=40/27 A-E=243/160"))
     .contains("21.51 cents narrow (the syntonic comma):\n    C-G\n")
@@ -104,6 +125,103 @@ test "the cells, the worst intervals and the remainder are the model's" (lines: 
     if family == :fifth {
       expect (total + found.remainder().cents() + 23.46001).abs() < 0.0001
       if found.free.is_empty() { expect found.remainder().is_one() }
+    }
+  }
+}
+
+// Whether words such as "5.38 cents narrow (…)" are true of an error of this many cents.
+fn says(words: Str, cents: F64) -> Bool {
+  if cents.abs() < 0.000001 { return words == "pure" }
+  if cents.abs() < 0.01 { return words.starts_with("under 0.01 cents off (") }
+
+  [size, "cents", direction, ..] = words.words().list() else return false
+  direction == (if cents > 0.0 { "wide" } else { "narrow" })
+    and size.to_float() is some(shown)
+    and (shown - cents.abs()).abs() < 0.0051
+}
+
+// Returns the headings under which a section of the report lists an interval.
+fn headings_of(section: Str, named: model.Named) -> List<Text> {
+  name = "{note_name(named.from)}-{note_name(named.to())}"
+  lines = section.lines()
+  var headings = List<Text>()
+  for at in 1..lines.size {
+    for word in lines[at].words() {
+      if word == name { headings.push(lines[at - 1].trim().trim_suffix(":")) }
+    }
+  }
+
+  headings
+}
+
+fn both_solutions(lines: [model.Line]) -> (Tuning, model.System) {
+  expected = model.solve(model.items(lines)) else panic("the clashes were left out")
+  (solved_from(model.sheet_text(lines)), expected)
+}
+
+test "each fifth is listed once, under its own part of the comma" (lines: [model.Line; 10]) {
+  (solved, expected) = both_solutions(model.without_clashes(lines))
+  fifths = List.filled_by(12, from => model.Named { from, step: :fifth })
+  var left = 8400.0 - 12.0 * 1200.0 * F64(1.5).log2()
+  for fifth in fifths { left -= expected.error(fifth) else 0.0 }
+
+  section = leftover(solved)
+  for fifth in fifths {
+    headings = headings_of(section, fifth)
+    expect headings.size == 1
+    if expected.error(fifth) is some(cents) {
+      expect says(headings[0], cents)
+    } else {
+      expect headings[0].strip_prefix("free, but together ") is some(words) and says(words, left)
+    }
+  }
+}
+
+test "just the intervals with the largest error are listed as the worst" (lines: [model.Line; 10]) {
+  (solved, expected) = both_solutions(model.without_clashes(lines))
+  section = worst(solved)
+  var has_free = false
+  for (title, step) in [
+    ("Fifth, ", model.Step.fifth),
+    ("Major third, ", model.Step.major_third),
+    ("Minor third, ", model.Step.minor_third),
+  ] {
+    family = List.filled_by(12, from => model.Named { from, step })
+    var largest = 0.0
+    for named in family {
+      largest = max(largest, (expected.error(named) else 0.0).abs())
+    }
+
+    for named in family {
+      error = expected.error(named)
+      if error is none { has_free = true }
+      headings = headings_of(section, named)
+      if error is some(cents) and largest > 0.000001 and cents.abs() > largest - 0.000001 {
+        expect headings.size == 1
+        expect headings[0].strip_prefix(title) is some(words) and says(words, cents)
+      } else {
+        expect headings.is_empty()
+      }
+    }
+  }
+
+  expect section.contains("of those that aren't free") == has_free
+}
+
+test "each equal line is told the error of every interval on it" (lines: [model.Line; 10]) {
+  kept = model.without_clashes(lines)
+  (solved, expected) = both_solutions(kept)
+  rows = shared_errors(solved).lines().filter(row => row.starts_with("  line "))
+  expect rows.size == kept.count(line => line is not :pure(_))
+
+  for item in model.items(kept) {
+    if item.is_pure { continue }
+    start = "  line {item.line}: "
+    outcome = (rows.first_where(row => row.starts_with(start)) else "").trim_prefix(start)
+    if expected.error(item.named) is some(cents) {
+      expect outcome.strip_prefix("each ") is some(words) and says(words, cents)
+    } else {
+      expect outcome == "free"
     }
   }
 }

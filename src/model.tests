@@ -10,6 +10,10 @@ pub table Step | semitones: Int | numerator: Int | denominator: Int {
   minor_third  | 3              | 6              | 5
   tone         | 2              | 9              | 8
   seventh      | 10             | 7              | 4
+  // These rivals of the usual ratios make near ties, and notes that meet or cross.
+  near_fifth   | 7              | 6001           | 4000
+  low_third    | 4              | 6              | 5
+  high_third   | 3              | 5              | 4
 }
 
 pub data Named { from: Key, step: Step }
@@ -20,7 +24,7 @@ pub data Item { line: Int, is_pure: Bool, named: Named }
 
 const keys: List<Text> = ["C", "Db", "D", "D#", "E", "F", "Gb", "G", "Ab", "A", "A#", "B"]
 
-fn Named.to(self) -> Key { (@from + @step.semitones) % 12 }
+pub fn Named.to(self) -> Key { (@from + @step.semitones) % 12 }
 
 fn Named.pure_cents(self) -> F64 {
   1200.0 * (F64(@step.numerator) / F64(@step.denominator)).log2()
@@ -118,3 +122,17 @@ pub fn without_clashes(lines: [Line]) -> List<Line> {
 
   kept
 }
+
+// Reads an exact form, such as 2^-1 * 5^(3/4), and returns its size in cents.
+pub fn cents_of_form(form: Str) -> F64 {
+  var octaves = 0.0
+  for factor in form.split_text(" * ") {
+    (prime, power) = factor.cut('^')
+    (above, below) = (power else "1").trim_prefix("(").trim_suffix(")").cut('/')
+    octaves += number(prime).log2() * number(above) / number(below else "1")
+  }
+
+  1200.0 * octaves
+}
+
+fn number(text: Str) -> F64 { text.to_float() else panic("'{text}' isn't a number") }

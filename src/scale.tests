@@ -58,6 +58,22 @@ test "notes that meet or cross are pointed out" {
   expect not report_of("pure C-E C-Eb").contains("Warning")
 }
 
+test "notes that cross over a free key are pointed out" {
+  // Three very narrow steps leave E below D, and Eb is free.
+  expect report_of("pure D-A=17/12 A-C=9/8 C-E=6/5")
+    .ends_with("\n\nWarning: E isn't higher than the D to its left.\n")
+
+  // The same, a sixth higher, where the free key is the next octave's C.
+  expect report_of("pure B-F#=17/12 F#-A=9/8 A-C#=6/5")
+    .ends_with("\n\nWarning: C# isn't higher than the B to its left.\n")
+}
+
+test "a free note is shown from the lowest note that it's tied to" {
+  expect report_of("pure Eb-Bb").contains("\nBb    free, at Eb * 2^-1 * 3\n")
+  expect report_of("pure Eb-G-Bb").contains("\nBb    free, at Eb * 2^-1 * 3\n")
+  expect report_of("pure Bb-B=16/15").contains("\nB     free, at Bb * 2^4 * 3^-1 * 5^-1\n")
+}
+
 test "each row is free or has a frequency, as in the model" (lines: [model.Line; 5], anchor: Note) {
   expected = model.solve(model.items(lines)) else return
   rows = report_of("{model.sheet_text(lines)}pitch {note_name(anchor)} 400").lines()
@@ -72,4 +88,57 @@ test "each row is free or has a frequency, as in the model" (lines: [model.Line;
       expect cells[1].starts_with("free") and not row.contains(".")
     }
   }
+}
+
+// The model's distance from one note to another in the same octave, which may be negative.
+fn cents_between(expected: model.System, from: Note, to: Note) -> F64? {
+  (try expected.cents(from, to)) - if to < from { 1200.0 } else { 0.0 }
+}
+
+test "each exact form reads back as the model's distance" (lines: [model.Line; 7], anchor: Note) {
+  kept = model.without_clashes(lines)
+  expected = model.solve(model.items(kept)) else panic("the clashes were left out")
+  rows = report_of("{model.sheet_text(kept)}pitch {note_name(anchor)} 400").lines()
+  origin = if expected.cents(anchor, 0) is none { anchor } else { 0 }
+  expect rows[0].ends_with(" are from {note_name(origin)}.")
+
+  for note in 0..12 {
+    cells = rows[3 + note].split_text("  ").map(cell => cell.trim()).filter(cell => cell != "")
+    if cents_between(expected, origin, note) is some(cents) {
+      expect (model.cents_of_form(cells[1]) - cents).abs() < 0.00001
+      expect cells[2].to_float() is some(shown) and (shown - cents).abs() < 0.0051
+      continue
+    }
+
+    var lowest = 0
+    while expected.cents(lowest, note) is none { lowest += 1 }
+    if lowest == note {
+      expect cells[1..] == ["free"]
+    } else {
+      expect cells[1].strip_prefix("free, at {note_name(lowest)} * ") is some(form)
+        and expected.cents(lowest, note) is some(cents)
+        and (model.cents_of_form(form) - cents).abs() < 0.00001
+    }
+  }
+}
+
+test "there's a warning just if two notes are out of order, and it's true" (
+  lines: [model.Line; 10],
+) {
+  kept = model.without_clashes(lines)
+  expected = model.solve(model.items(kept)) else panic("the clashes were left out")
+  var true_warnings = List<Text>()
+  for left in 0..12 {
+    for right in 0..12 {
+      if left != right and expected.cents(left, right) is some(cents) and cents < 0.000001 {
+        true_warnings.push(
+          "Warning: {note_name(right)} isn't higher than the {note_name(left)} to its left."
+        )
+      }
+    }
+  }
+
+  warnings = report_of(model.sheet_text(kept)).lines().filter(row => row.starts_with("Warning"))
+  expect warnings.is_empty() == true_warnings.is_empty()
+  expect warnings.all(warning => true_warnings.has(warning))
 }
