@@ -31,8 +31,10 @@
 - Wishes that repeat or follow from others are accepted.
 - If there are several circles, one is shown, of those that close earliest in the sheet. It needn't
   be the shortest.
-- Wishes that leave a note no higher than one to its left are solved, with a warning.
+- Wishes that fix a note no higher than one to its left are solved, with a warning, however slightly
+  the two cross.
 - The table of errors and the worst intervals cover fifths and thirds, and judge them against 3/2,
-  5/4 and 6/5 even where she wrote another ratio. Exact ties for the worst are all listed.
+  5/4 and 6/5 even where she wrote another ratio. They're ranked exactly, and exact ties for the
+  worst are all listed.
 - An error below 0.01 cents is shown as `<0.01`, with no direction, and never as pure.
 - The report has one spelling for each key: C# Eb F# G# Bb. A circle is listed in her own spelling.

@@ -65,7 +65,7 @@ fn survey(solved: Tuning, family: Family) -> Survey {
     }
   }
 
-  groups.sort_by(group => (group.error.is_one(), -group.error.cents().abs()))
+  groups.sort_with((a, b) => a.error.is_further_from_one(b.error))
   Survey { groups, free }
 }
 

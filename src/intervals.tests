@@ -74,6 +74,13 @@ test "an interval that's almost as bad as the worst isn't listed" {
     == ["  Fifth, 21.51 cents narrow (the syntonic comma):", "    C-G"]
 }
 
+// These two differ by about 1e-16 cents, which is lost in a float's rounding.
+test "the worst interval is the one that's exactly the furthest from pure" {
+  (wide, wider) = ("3132866691/2067760436", "2953312337/1949250641")
+  expect worst(solved_from("pure C-G={wide} D-A={wider}")).lines()[2..] == ["    D-A"]
+  expect worst(solved_from("pure C-G={wider} D-A={wide}")).lines()[2..] == ["    C-G"]
+}
+
 test "a shared error is measured from the ratio that she wrote, and the table from the usual one" {
   solved = solved_from("equal C-E-G#-C=81/64")
   expect shared_errors(solved).lines()[1..]

@@ -1,4 +1,5 @@
 // Fractions written as primes raised to whole powers, so that 5/4 is 2^-2 * 5.
+import big
 
 pub type Term = u32 where it > 0
 
@@ -49,6 +50,36 @@ pub fn Product.is_one(self) -> Bool {
   claim result == every prime: Int { @power(prime) == 0 }
 
   @powers.all((_, power) => power == 0)
+}
+
+// Whether the fraction is less than 1. This is exact, however close to 1 it is.
+pub fn Product.is_below_one(self) -> Bool {
+  var octaves = 0.0, bulk = 0.0
+  for prime in @primes() {
+    term = F64(@power(prime)) * F64(prime).log2()
+    octaves += term
+    bulk += term.abs()
+  }
+
+  // Each term adds at most a few roundings of `bulk` to the sum's error, so floats decide all but
+  // the closest cases.
+  rounding = 8.0 * F64(@powers.size) * F64.epsilon() * bulk
+  if octaves.abs() > rounding { octaves < 0.0 } else { @multiplies_out_below_one() }
+}
+
+fn Product.multiplies_out_below_one(self) -> Bool {
+  // A root of the fraction is on the same side of 1, and has smaller numbers.
+  var common = 0
+  for prime in @primes() { common = common.gcd(@power(prime)) }
+
+  var numerator = big.Nat.from_u64(1), denominator = big.Nat.from_u64(1)
+  for prime in @primes() {
+    power = @power(prime) / common
+    edit side = if power > 0 { numerator } else { denominator }
+    side = side.mul(big.Nat.from_u64(u64(prime)).pow(power.abs()))
+  }
+
+  numerator.compare(denominator) < 0
 }
 
 // Returns a^a_times * b^b_times.

@@ -17,3 +17,17 @@ test "a number's factors are primes, and multiply back to it" (number: Term) {
 
   expect total == number
 }
+
+test "a fraction is below 1 just if its numerator is the smaller" (above: Term, below: Term) {
+  expect Product.of(above, below).is_below_one() == (above < below)
+  expect Product.of(above, below).multiplies_out_below_one() == (above < below)
+}
+
+// n^2 and (n - 1)(n + 1) differ by 1, which a float can't see if n is large.
+test "a fraction that's next to 1 is put on the right side of it" (offset: u16, power: u8) {
+  n = u32.max_value() - 1 - offset
+  (up, down) = (Product.of(n, n - 1), Product.of(n, n + 1))
+  times = Int(power) + 1
+  expect not combine(up, times, down, times).is_below_one()
+  expect combine(up, 0 - times, down, 0 - times).is_below_one()
+}

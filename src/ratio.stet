@@ -34,6 +34,15 @@ pub fn Ratio.equals(self, other: Ratio) -> Bool {
   combine(@product, other.root, other.product, 0 - @root).is_one()
 }
 
+pub fn Ratio.is_below_one(self) -> Bool { @product.is_below_one() }
+
+// Whether this ratio is exactly further from 1 than the other is, in either direction.
+pub fn Ratio.is_further_from_one(self, other: Ratio) -> Bool {
+  mine = if @is_below_one() { 0 - other.root } else { other.root }
+  theirs = if other.is_below_one() { 0 - @root } else { @root }
+  combine(other.product, theirs, @product, 0 - mine).is_below_one()
+}
+
 pub fn Ratio.inverse(self) -> Ratio {
   Ratio { product: combine(@product, -1, Product.one(), 0), root: @root }
 }
@@ -51,8 +60,8 @@ pub fn Ratio.as_power_of(self, unit: Product) -> Fraction? {
   if @equals(Ratio { product: raised, root: power.denominator }) { power } else { none }
 }
 
-// The ratio's approximate size, of which an octave has 1,200. It's for showing and ranking ratios,
-// and must never decide whether one is pure.
+// The ratio's approximate size, of which an octave has 1,200. It's for showing ratios, and must
+// never decide whether one is pure, or which of two is larger.
 pub fn Ratio.cents(self) -> F64 {
   var octaves = 0.0
   for prime in @product.primes() { octaves += F64(@product.power(prime)) * F64(prime).log2() }

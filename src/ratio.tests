@@ -25,3 +25,16 @@ test "a part of a comma is recognized only if every exponent agrees" {
   expect root_of(80, 81, 4).as_power_of(comma) == Fraction { numerator: -1, denominator: 4 }
   expect root_of(81, 112, 4).as_power_of(comma) is none
 }
+
+test "ratios are ranked by how far they are from 1, whatever their direction and root" {
+  // Those in one row are equally far.
+  ranks: List<List<Ratio>> = [
+    [root_of(1, 1, 1), root_of(7, 7, 3)],
+    [root_of(81, 80, 4), root_of(80, 81, 4)],
+    [root_of(81, 80, 1), root_of(6_400, 6_561, 2)],
+    [root_of(125, 128, 1), root_of(128, 125, 1)],
+  ]
+
+  (a, b) = (each(0..4), each(0..4))
+  expect ranks[a][each(0, 1)].is_further_from_one(ranks[b][each(0, 1)]) == (a > b)
+}

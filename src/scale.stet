@@ -70,7 +70,7 @@ fn order_warnings(solved: Tuning) -> Text {
     for semitones in 1..12 {
       step = Interval.above(note, semitones)
       size = solved.size(step) else continue
-      if size.is_one() or size.cents() < 0.0 {
+      if size.is_one() or size.is_below_one() {
         text += "Warning: {note_name(step.to)} isn't higher than the {note_name(note)} to its left.\n"
       }
 

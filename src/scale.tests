@@ -68,6 +68,17 @@ test "notes that cross over a free key are pointed out" {
     .ends_with("\n\nWarning: C# isn't higher than the B to its left.\n")
 }
 
+// Each pair of thirds differs by about 1e-16 cents, which is lost in a float's rounding.
+test "notes are warned of just if they cross, however slightly" {
+  (lower, higher) = each(
+    ("3134699929/2531969374", "3033892627/2450544993"),
+    ("2680968641/2225437259", "2203925280/1829449759"),
+  )
+
+  expect report_of("pure C-Eb={higher} C-E={lower}").contains("E isn't higher than the Eb")
+  expect not report_of("pure C-Eb={lower} C-E={higher}").contains("Warning")
+}
+
 test "a free note is shown from the lowest note that it's tied to" {
   expect report_of("pure Eb-Bb").contains("\nBb    free, at Eb * 2^-1 * 3\n")
   expect report_of("pure Eb-G-Bb").contains("\nBb    free, at Eb * 2^-1 * 3\n")
