@@ -3,7 +3,8 @@
 //
 // Two products of primes are equal just if each prime has the same exponent in both. So a tuning
 // grants a wish just if it does so for each prime, and the claims look at one prime at a time.
-import ./keyboard { Interval }
+import ./keyboard { Interval, Note }
+import ./ratio { Ratio }
 import ./wishes { Aim, Wish }
 
 // One prime's part in any tuning at all: its exponent in a note's pitch is `powers[note] / root`.
@@ -23,6 +24,11 @@ pub spec fn Candidate.error(self, aim: Aim) -> Int {
   @size(aim.interval) - @root * aim.pure.power(@prime)
 }
 
+// A ratio has this exponent of the tuning's prime, which is given times the root, as above.
+pub spec fn Candidate.agrees(self, ratio: Ratio, exponent: Int) -> Bool {
+  ratio.product.power(@prime) * @root == ratio.root * exponent
+}
+
 pub spec fn Candidate.grants(self, list: [Wish]) -> Bool {
   every wish in list {
     match wish.kind {
@@ -32,6 +38,16 @@ pub spec fn Candidate.grants(self, list: [Wish]) -> Bool {
           @error(other.aim) == @error(wish.aim)
         }
       }
+    }
+  }
+}
+
+// In every tuning that grants the wishes, one note's pitch is this ratio times another's, where
+// both are in the octave from C upward.
+pub spec fn is_distance(ratio: Ratio, from: Note, to: Note, list: [Wish]) -> Bool {
+  every tuning: Candidate {
+    if tuning.grants(list) {
+      tuning.agrees(ratio, tuning.powers[to] - tuning.powers[from])
     }
   }
 }

@@ -44,6 +44,9 @@ pub fn Ratio.is_further_from_one(self, other: Ratio) -> Bool {
 }
 
 pub fn Ratio.inverse(self) -> Ratio {
+  claim result.root == @root
+  claim every prime: Int { result.product.power(prime) == 0 - @product.power(prime) }
+
   Ratio { product: combine(@product, -1, Product.one(), 0), root: @root }
 }
 

@@ -1,30 +1,26 @@
 // The table of the twelve notes.
 import unicode
 import ./keyboard { Interval, Note, middle_c, note_name }
-import ./meaning { is_free }
+import ./meaning { is_distance, is_free }
 import ./ratio { Ratio }
 import ./sheet { Reference }
 import ./tuning { Tuning }
 
-pub fn report(solved: Tuning, reference: Reference) -> Text {
-  // Tunings are usually written from C, but that's no use if C is free.
-  origin = if distance(solved, reference.note, middle_c) is none {
-    reference.note
-  } else {
-    middle_c
-  }
+// What the table says of a note.
+type Row =
+  | fixed(form: Ratio, hertz: F64)  // the form is measured from the table's origin
+  | tied(lower: Note, form: Ratio)  // free, but at a fixed distance from a lower free note
+  | free
 
+pub fn report(solved: Tuning, reference: Reference) -> Text {
   var rows: List<List<Text>> = [["Note", "Exact form", "Cents", "Hz"]], free = List<Text>()
   for note in 0..12 {
-    if frequency(solved, reference, note) is some(hertz) {
-      form = distance(solved, origin, note) else panic("both notes are tied to the reference")
-      rows.push([note_name(note), "{form}", form.cents().to_fixed(2), hertz.to_fixed(2)])
-    } else {
-      rows.push([note_name(note), free_form(solved, note)])
-      free.push(note_name(note))
-    }
+    row = row_of(solved, reference, note)
+    rows.push([note_name(note)] + row.cells())
+    if row is not :fixed(_, _) { free.push(note_name(note)) }
   }
 
+  origin = origin_of(solved, reference)
   anchor = note_name(reference.note)
   var text =
     "{anchor} is {reference.hertz} Hz. Exact forms and cents are from {note_name(origin)}.\n\n"
@@ -36,9 +32,48 @@ pub fn report(solved: Tuning, reference: Reference) -> Text {
   text + order_warnings(solved)
 }
 
+fn Row.cells(self) -> List<Text> {
+  match self {
+    :fixed(form, hertz) => ["{form}", form.cents().to_fixed(2), hertz.to_fixed(2)]
+    :tied(lower, form) => ["free, at {note_name(lower)} * {form}"]
+    :free => ["free"]
+  }
+}
+
+// Tunings are usually written from C, but that's no use if C is free.
+fn origin_of(solved: Tuning, reference: Reference) -> Note {
+  claim result == if is_tied(reference.note, middle_c, solved) { middle_c } else { reference.note }
+
+  if distance(solved, reference.note, middle_c) is none { reference.note } else { middle_c }
+}
+
+// Rule 4: a note gets a pitch just if the wishes force it, and then it's the one that they force.
+fn row_of(solved: Tuning, reference: Reference, note: Note) -> Row {
+  claim (result is :fixed(_, _)) == is_tied(reference.note, note, solved)
+  claim match result {
+    :fixed(form, _) => is_distance(form, origin_of(solved, reference), note, solved.granted)
+    :tied(lower, form) => lower < note
+      and is_distance(form, lower, note, solved.granted)
+      and every other in 0..lower { not is_tied(other, note, solved) }
+    :free => every other in 0..note { not is_tied(other, note, solved) }
+  }
+
+  if frequency(solved, reference, note) is some(hertz) {
+    origin = origin_of(solved, reference)
+    form = distance(solved, origin, note) else panic("both notes are tied to the reference")
+    return :fixed(form, hertz)
+  }
+
+  for lower in 0..note {
+    if distance(solved, lower, note) is some(form) { return :tied(lower, form) }
+  }
+
+  :free
+}
+
 // Returns a note's approximate frequency in the octave from middle C upward.
 fn frequency(solved: Tuning, reference: Reference, note: Note) -> F64? {
-  claim (result is none) == is_free(between(reference.note, note), solved.granted)
+  claim (result is not none) == is_tied(reference.note, note, solved)
 
   from_reference = try distance(solved, reference.note, note)
   reference.hertz * F64(2).pow(from_reference.cents() / 1200.0)
@@ -46,21 +81,16 @@ fn frequency(solved: Tuning, reference: Reference, note: Note) -> F64? {
 
 // Returns the ratio of one note's pitch to another's in the same octave, which may be below 1.
 fn distance(solved: Tuning, from: Note, to: Note) -> Ratio? {
-  claim (result is none) == is_free(between(from, to), solved.granted)
+  claim (result is not none) == is_tied(from, to, solved)
+  claim if result is some(ratio) { is_distance(ratio, from, to, solved.granted) }
 
-  size = try solved.size(between(from, to))
+  size = try solved.size(Interval { from: min(from, to), to: max(from, to) })
   if from <= to { size } else { size.inverse() }
 }
 
-fn between(a: Note, b: Note) -> Interval { Interval { from: min(a, b), to: max(a, b) } }
-
-// A free note may still be at a fixed distance from a lower one, which is free too.
-fn free_form(solved: Tuning, note: Note) -> Text {
-  for lower in 0..note {
-    if distance(solved, lower, note) is some(size) { return "free, at {note_name(lower)} * {size}" }
-  }
-
-  "free"
+// Neither note can be moved without the other.
+spec fn is_tied(from: Note, to: Note, solved: Tuning) -> Bool {
+  not is_free(Interval { from, to }, solved.granted)
 }
 
 // Wishes that can all hold may still push a note as far as its neighbor, or past it.
