@@ -1,7 +1,7 @@
 // Finds the circle of wishes that's to blame when they can't all hold.
 import unicode
 import ./amounts
-import ./meaning { is_impossible, stays_impossible }
+import ./meaning { is_impossible, is_miss, stays_impossible }
 import ./ratio { Ratio }
 import ./tuning { Clash }
 import ./wishes { Wish }
@@ -19,6 +19,12 @@ pub fn find(list: [Wish]) -> Circle? {
       and every at in 0..circle.members.size { not is_impossible(circle.members.without(at)) }
   }
 
+  claim if result is some(circle) {
+    circle.members.last() is some(last)
+      and is_miss(circle.miss, last, circle.members[..circle.members.size - 1])
+      and not circle.miss.is_one()
+  }
+
   // Each round grants the members found so far, and then the suspects until one of them clashes.
   // That one is a member, and the suspects after it aren't needed.
   var members = List<Wish>(), suspects = list
@@ -29,7 +35,14 @@ pub fn find(list: [Wish]) -> Circle? {
     decreases suspects.size
 
     clash = try first_clash(copy members + suspects)
-    if clash.at < members.size { return Circle { members, miss: clash.miss } }
+    if clash.at < members.size {
+      proof only_the_last_member_clashes(members, suspects, clash.at)
+      prove every at in 0..members.size { not is_impossible(members.without(at)) } by {
+        stays_impossible(members.without(at), members.without(at) + suspects)
+      }
+
+      return Circle { members, miss: clash.miss }
+    }
 
     culprit = clash.at - members.size
     proof every_member_is_needed(members, suspects, culprit)
@@ -59,6 +72,8 @@ fn first_clash(list: [Wish]) -> Clash? {
     clash.at < list.size
       and is_impossible(list[..clash.at + 1])
       and not is_impossible(list[..clash.at])
+      and is_miss(clash.miss, list[clash.at], list[..clash.at])
+      and not clash.miss.is_one()
   }
 
   _ = tuning.solve(list) catch clash { return clash }
@@ -78,5 +93,15 @@ proof fn every_member_is_needed(members: [Wish], suspects: [Wish], culprit: Int)
       // An earlier member was needed beside all of the suspects, so it's needed beside fewer.
       stays_impossible(more.without(at) + suspects[..culprit], members.without(at - 1) + suspects)
     }
+  }
+}
+
+proof fn only_the_last_member_clashes(members: [Wish], suspects: [Wish], at: Int) {
+  require 0 <= at < members.size, is_impossible((members + suspects)[..at + 1])
+  require not is_impossible(members.without(members.size - 1) + suspects)
+  claim at == members.size - 1
+
+  if at < members.size - 1 {
+    stays_impossible((members + suspects)[..at + 1], members.without(members.size - 1) + suspects)
   }
 }

@@ -4,6 +4,7 @@ import io
 import system
 import ./circle
 import ./intervals
+import ./meaning { is_impossible }
 import ./scale
 import ./sheet
 import ./tuning
@@ -23,6 +24,8 @@ const bad_input: u8 = 2
 const lost_output: u8 = 3
 
 fn answer(plan: sheet.Sheet) -> (u8, Text) {
+  claim result.0 == if is_impossible(plan.wishes) { 1 } else { 0 }
+
   if circle.find(plan.wishes) is some(found) { return (cannot_hold, found.report()) }
 
   solved = tuning.solve(plan.wishes) catch _ { panic("wishes with no circle can all hold") }

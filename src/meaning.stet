@@ -52,6 +52,24 @@ pub spec fn is_distance(ratio: Ratio, from: Note, to: Note, list: [Wish]) -> Boo
   }
 }
 
+// In every tuning that grants the others, this ratio is how much too wide the wish's interval is:
+// for a `pure` wish its error, and for an `equal` one its error divided by that of any other on its
+// line.
+pub spec fn is_miss(ratio: Ratio, wish: Wish, others: [Wish]) -> Bool {
+  opaque
+  match wish.kind {
+    :pure => every tuning: Candidate {
+      if tuning.grants(others) { tuning.agrees(ratio, tuning.error(wish.aim)) }
+    }
+    :equal => others.any(other => other.shares_error_with(wish))
+      and every other in others, tuning: Candidate {
+        if other.shares_error_with(wish) and tuning.grants(others) {
+          tuning.agrees(ratio, tuning.error(wish.aim) - tuning.error(other.aim))
+        }
+      }
+  }
+}
+
 // No tuning grants all of these wishes, because some prime's exponents can't be made to fit.
 pub spec fn is_impossible(list: [Wish]) -> Bool {
   any prime: Int {

@@ -3,7 +3,7 @@ part proofs/tuning
 
 import ./formula { Base, Formula, combine }
 import ./keyboard { Interval, Note }
-import ./meaning { Candidate, is_free, is_impossible }
+import ./meaning { Candidate, is_free, is_impossible, is_miss }
 import ./pitches { Pitches }
 import ./ratio { Ratio }
 import ./wishes { Aim, Wish }
@@ -35,6 +35,8 @@ pub fn solve(list: [Wish]) -> Tuning {
     at < list.size and is_impossible(list[..at + 1]) and not is_impossible(list[..at])
   }
 
+  claim if fails Clash { at, miss } { is_miss(miss, list[at], list[..at]) and not miss.is_one() }
+
   var tuning = Tuning { granted: [], pitches: Pitches.unknown(), partners: Map() }
   for at, wish in list {
     proof is_possible(tuning)
@@ -52,6 +54,8 @@ fn Tuning.grant(edit self, wish: Wish) -> Ratio? {
   } else {
     is_impossible(old @granted + [wish])
   }
+
+  claim if result is some(miss) { is_miss(miss, wish, old @granted) and not miss.is_one() }
 
   // The first `equal` wish of a line is its own partner, and so asks for nothing.
   partner = if @partners.get(wish.line) is some(at) { @granted[at] } else { wish }
@@ -72,7 +76,10 @@ fn Tuning.grant(edit self, wish: Wish) -> Ratio? {
 
     @pitches = narrowed
   } else if not gap.known.is_one() {
-    return Ratio { product: gap.known, root: @pitches.root }
+    miss = Ratio { product: gap.known, root: @pitches.root }
+    prove any prime: Int { gap_in(@pitches.column(:prime(prime)), wish, partner) != 0 }
+    proof gap_is_miss(miss, wish, partner, @granted)
+    return miss
   }
 
   if wish.kind == :equal { @partners[wish.line] = @granted.size }

@@ -21,6 +21,15 @@ proof fn grants_one_more(tuning: Candidate, list: [Wish], wish: Wish, partner: W
   claim tuning.grants(list + [wish]) == (tuning.grants(list) and gap_in(tuning, wish, partner) == 0)
 }
 
+proof fn gap_is_miss(miss: Ratio, wish: Wish, partner: Wish, list: [Wish]) {
+  require if wish.kind == :equal { list.has(partner) and partner.shares_error_with(wish) }
+  require every tuning: Candidate {
+    if tuning.grants(list) { tuning.agrees(miss, gap_in(tuning, wish, partner)) }
+  }
+
+  claim is_miss(miss, wish, list)
+}
+
 proof fn keeps_wishes(
   before: Pitches,
   after: Pitches,
