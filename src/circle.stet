@@ -25,6 +25,15 @@ pub fn find(list: [Wish]) -> Circle? {
       and not circle.miss.is_one()
   }
 
+  // No circle closes sooner: any beginning of the sheet that can't hold has all of this one in it.
+  claim if result is some(circle) {
+    every end in 0..=list.size {
+      if is_impossible(list[..end]) {
+        every member in circle.members { list[..end].has(member) }
+      }
+    }
+  }
+
   // Each round grants the members found so far, and then the suspects until one of them clashes.
   // That one is a member, and the suspects after it aren't needed.
   var members = List<Wish>(), suspects = list
@@ -32,6 +41,17 @@ pub fn find(list: [Wish]) -> Circle? {
     invariant is_impossible(members + suspects) == is_impossible(list)
     invariant every wish in members + suspects { list.has(wish) }
     invariant every at in 0..members.size { not is_impossible(members.without(at) + suspects) }
+    invariant suspects.size <= list.size and suspects == list[..suspects.size]
+    invariant if members.is_empty() {
+      suspects == list
+    } else {
+      every end in 0..=list.size {
+        if is_impossible(list[..end]) {
+          suspects.size < end and every member in members { list[..end].has(member) }
+        }
+      }
+    }
+
     decreases suspects.size
 
     clash = try first_clash(copy members + suspects)
@@ -46,6 +66,7 @@ pub fn find(list: [Wish]) -> Circle? {
 
     culprit = clash.at - members.size
     proof every_member_is_needed(members, suspects, culprit)
+    proof if members.is_empty() { shorter_sheets_can_hold(list, culprit) }
     members.insert(0, suspects[culprit])
     suspects = suspects[..culprit]
   }
@@ -103,5 +124,12 @@ proof fn only_the_last_member_clashes(members: [Wish], suspects: [Wish], at: Int
 
   if at < members.size - 1 {
     stays_impossible((members + suspects)[..at + 1], members.without(members.size - 1) + suspects)
+  }
+}
+
+proof fn shorter_sheets_can_hold(list: [Wish], size: Int) {
+  require 0 <= size <= list.size, not is_impossible(list[..size])
+  claim every end in 0..=size { not is_impossible(list[..end]) } by {
+    stays_impossible(list[..end], list[..size])
   }
 }

@@ -20,6 +20,11 @@ test "wishes that have no part in the clash are left out" {
     == "1:C-G 1:G-D 3:D-A 3:A-E 4:C-E by 2^-4 * 3^4 * 5^-1"
 }
 
+test "of two circles, the one that closes first is shown, though it's longer and starts later" {
+  expect circle_in("pure C-D=9/8\npure C-E-G#-C\npure C-D=10/9")
+    == "2:C-E 2:E-G# 2:G#-C by 2^7 * 5^-3"
+}
+
 test "only the intervals of an equal line that are to blame are named" {
   expect circle_in("equal C-G-D-A\npure G-D D-A=40/27")
     == "1:G-D 1:D-A 2:G-D 2:D-A by 2^-4 * 3^4 * 5^-1"
