@@ -1,7 +1,10 @@
 // How far the fifths and thirds are from pure, and where the leftover error goes.
+part proofs/intervals
+
 import unicode
 import ./amounts
 import ./keyboard { Interval, Note, circle_of_fifths, note_name }
+import ./meaning { Candidate, is_free }
 import ./primes { Product }
 import ./ratio { Ratio }
 import ./tuning { Tuning }
@@ -13,9 +16,25 @@ table Family  | title: Str    | semitones: Note {
   minor_third | "Minor third" | 3
 }
 
-fn Family.aim(self, from: Note) -> Aim {
+fn Family.pure(self) -> Product {
   (numerator, denominator) = wishes.usual_ratio(@semitones) else panic("these have usual ratios")
-  Aim { interval: Interval.above(from, @semitones), pure: Product.of(numerator, denominator) }
+  Product.of(numerator, denominator)
+}
+
+fn Family.aim(self, from: Note) -> Aim {
+  Aim { interval: Interval.above(from, @semitones), pure: @pure() }
+}
+
+// All twelve, in the order of the circle of fifths.
+fn Family.aims(self) -> List<Aim> {
+  claim result.size == 12
+  claim every step, aim in result {
+    aim.interval == Interval.above((3 + 7 * step) % 12, @semitones) and aim.pure == @pure()
+  }
+
+  var aims = List<Aim>()
+  for from in circle_of_fifths() { aims.push(@aim(from)) }
+  aims
 }
 
 pub fn report(solved: Tuning) -> Text {
@@ -71,18 +90,62 @@ fn survey(solved: Tuning, family: Family) -> Survey {
 
 // The errors of all twelve fifths together: seven octaves, divided by twelve pure fifths.
 fn total_error() -> Ratio {
-  Ratio { product: primes.combine(Product.octave(), 7, Product.of(3, 2), -12) }
+  Ratio { product: primes.combine(Product.octave(), 7, Family.fifth.pure(), -12) }
 }
 
 // What the fifths that are fixed leave for the free ones.
-fn Survey.remainder(self) -> Ratio {
+fn remainder(solved: Tuning) -> Ratio {
+  // Rule 2: however the free fifths are tuned, their errors come to exactly this.
+  claim every tuning: Candidate {
+    if tuning.grants(solved.granted) {
+      tuning.agrees(result, total_of(tuning, free_among(Family.fifth.aims(), solved)))
+    }
+  }
+
+  fifths = Family.fifth.aims()
   var rest = total_error()
-  for group in @groups {
-    for _ in group.members { rest = rest.times(group.error.inverse()) }
+  prove every tuning: Candidate { tuning.agrees(rest, total_of(tuning, fifths)) } by {
+    chain_of_fifths(tuning, fifths, Family.fifth.pure(), 12)
+  }
+
+  for at, aim in fifths {
+    invariant every tuning: Candidate {
+      if tuning.grants(solved.granted) {
+        tuning.agrees(rest, left_after(tuning, fifths, at, solved))
+      }
+    }
+
+    // This step keeps the proof quick.
+    prove every tuning: Candidate {
+      left_after(tuning, fifths, at + 1, solved)
+        == left_after(tuning, fifths, at, solved)
+          - if is_free(aim.interval, solved.granted) { 0 } else { tuning.error(aim) }
+    }
+
+    error = solved.error(aim) else continue
+    undone = error.inverse()
+    less = rest.times(undone)
+    prove every tuning: Candidate {
+      if tuning.grants(solved.granted) {
+        tuning.agrees(less, left_after(tuning, fifths, at, solved) - tuning.error(aim))
+      }
+    } by {
+      spec left = left_after(tuning, fifths, at, solved)
+      product_agrees(tuning, rest, left, undone, 0 - tuning.error(aim), less)
+    }
+
+    rest = less
   }
 
   rest
 }
+
+spec fn free_among(aims: [Aim], solved: Tuning) -> List<Aim> {
+  aims.filter(aim => is_free(aim.interval, solved.granted))
+}
+
+// The errors of these intervals together, in a tuning.
+spec fn total_of(tuning: Candidate, aims: [Aim]) -> Int { aims.sum(aim => tuning.error(aim)) }
 
 fn leftover(solved: Tuning) -> Text {
   fifths = survey(solved, :fifth)
@@ -93,7 +156,7 @@ fn leftover(solved: Tuning) -> Text {
   }
 
   if not fifths.free.is_empty() {
-    text += listing("free, but together {amounts.describe(fifths.remainder())}", fifths.free)
+    text += listing("free, but together {amounts.describe(remainder(solved))}", fifths.free)
   }
 
   text

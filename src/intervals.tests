@@ -130,8 +130,8 @@ test "the cells, the worst intervals and the remainder are the model's" (lines: 
     }
 
     if family == :fifth {
-      expect (total + found.remainder().cents() + 23.46001).abs() < 0.0001
-      if found.free.is_empty() { expect found.remainder().is_one() }
+      expect (total + remainder(solved).cents() + 23.46001).abs() < 0.0001
+      if found.free.is_empty() { expect remainder(solved).is_one() }
     }
   }
 }

@@ -51,6 +51,11 @@ pub fn Ratio.inverse(self) -> Ratio {
 }
 
 pub fn Ratio.times(self, other: Ratio) -> Ratio {
+  claim every prime: Int {
+    @root * other.root * result.product.power(prime)
+      == result.root * (other.root * @product.power(prime) + @root * other.product.power(prime))
+  }
+
   root = @root / @root.gcd(other.root) * other.root
   Ratio { product: combine(@product, root / @root, other.product, root / other.root), root }
 }

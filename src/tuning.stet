@@ -185,8 +185,35 @@ pub proof fn octaves_are_pure(tuning: Tuning, low: Note, high: Note) {
   size_by_columns(tuning, Interval { from: low, to: high })
 }
 
-// Rule 2: twelve fifths make exactly seven octaves in any tuning at all. By the claims of `size`,
-// that covers the ratios that it returns, and whatever the free ones are later given.
+// Rule 2: if the wishes fix all twelve fifths, the ratios that `size` returns for them multiply to
+// exactly seven octaves.
+pub proof fn solved_fifths_make_seven_octaves(tuning: Tuning, fifths: [Ratio]) {
+  require fifths.size == 12
+  require every from in 0..12 { tuning.size(Interval.above(from, 7)) == fifths[from] }
+  claim every fifth in fifths { fifth.root == fifths[0].root }
+  claim every prime: Int {
+    fifths.sum(fifth => fifth.product.power(prime))
+      == if prime == 2 { 7 * fifths[0].root } else { 0 }
+  } by {
+    spec column = tuning.pitches.column(:prime(prime))
+    prove every from in 0..12 {
+      fifths[from].product.power(prime) == column.size(Interval.above(from, 7))
+    }
+
+    fifths_make_seven_octaves(column)
+  }
+
+  prove every from in 0..12 {
+    fifths[from].root == tuning.pitches.root and every prime: Int {
+      fifths[from].product.power(prime)
+        == tuning.pitches.column(:prime(prime)).size(Interval.above(from, 7))
+    }
+  } by {
+    size_by_columns(tuning, Interval.above(from, 7))
+  }
+}
+
+// Rule 2 for any tuning at all, and so for whatever the free fifths are later given.
 pub proof fn fifths_make_seven_octaves(tuning: Candidate) {
   claim range_list(0, 12).sum(from => tuning.size(Interval.above(from, 7)))
     == if tuning.prime == 2 { 7 * tuning.root } else { 0 }

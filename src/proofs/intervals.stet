@@ -1,0 +1,45 @@
+// The lemmas behind the claims about the leftover error.
+part of intervals
+
+// The errors of all the fifths, without the fixed ones among the first `count`.
+spec fn left_after(tuning: Candidate, fifths: [Aim], count: Int, solved: Tuning) -> Int {
+  require 0 <= count <= fifths.size
+
+  total_of(tuning, fifths)
+    - total_of(tuning, fifths[..count])
+    + total_of(tuning, free_among(fifths[..count], solved))
+}
+
+// Along a chain of fifths from Eb, the pitches cancel except at the ends. After twelve those are
+// the same, which leaves seven octaves.
+proof fn chain_of_fifths(tuning: Candidate, fifths: [Aim], pure: Product, count: Int) {
+  require 0 <= count <= fifths.size
+  require every step, aim in fifths {
+    aim.interval == Interval.above((3 + 7 * step) % 12, 7) and aim.pure == pure
+  }
+
+  spec end = 3 + 7 * count
+  spec octaves = if tuning.prime == 2 { end / 12 } else { 0 }
+  claim total_of(tuning, fifths[..count])
+    == tuning.powers[end % 12]
+      - tuning.powers[3]
+      + tuning.root * (octaves - count * pure.power(tuning.prime))
+
+  if count > 0 {
+    chain_of_fifths(tuning, fifths, pure, count - 1)
+    last = fifths[count - 1]
+    prove last.pure.power(tuning.prime) == pure.power(tuning.prime)
+    prove last.interval.to == end % 12 and last.interval.from == (end - 7) % 12
+    prove end / 12 == (end - 7) / 12 + if last.interval.to < last.interval.from { 1 } else { 0 }
+    prove total_of(tuning, fifths[..count])
+      == total_of(tuning, fifths[..count - 1]) + tuning.error(last)
+  }
+}
+
+// Multiplying ratios adds their exponents.
+proof fn product_agrees(tuning: Candidate, a: Ratio, x: Int, b: Ratio, y: Int, both: Ratio) {
+  require tuning.agrees(a, x), tuning.agrees(b, y)
+  require a.root * b.root * both.product.power(tuning.prime)
+    == both.root * (b.root * a.product.power(tuning.prime) + a.root * b.product.power(tuning.prime))
+  claim tuning.agrees(both, x + y)
+}
