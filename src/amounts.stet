@@ -16,14 +16,17 @@ fn is_tiny(error: Ratio) -> Bool { error.cents().abs() < 0.01 }
 // For a cell of a table, as in -5.38.
 pub fn brief(error: Ratio) -> Text {
   require not error.is_one()
+  claim result != "pure" and result != "free"
 
   if is_tiny(error) { return "<0.01" }
-  sign = if error.cents() > 0.0 { "+" } else { "" }
-  "{sign}{error.cents().to_fixed(2)}"
+  sign = if error.cents() > 0.0 { "+" } else { "-" }
+  "{sign}{error.cents().abs().to_fixed(2)}"
 }
 
 // As in "5.38 cents narrow (1/4 of the syntonic comma)".
 pub fn describe(error: Ratio) -> Text {
+  claim (result == "pure") == error.is_one()
+
   if error.is_one() { return "pure" }
 
   direction = if error.cents() > 0.0 { "wide" } else { "narrow" }

@@ -4,11 +4,11 @@ part proofs/intervals
 import unicode
 import ./amounts
 import ./keyboard { Interval, Note, circle_of_fifths, note_name }
-import ./meaning { Candidate, is_free }
+import ./meaning { Candidate, is_error, is_free, is_impossible, is_one, is_pure }
 import ./primes { Product }
 import ./ratio { Ratio }
 import ./tuning { Tuning }
-import ./wishes { Aim }
+import ./wishes { Aim, Wish }
 
 table Family  | title: Str    | semitones: Note {
   fifth       | "Fifth"       | 7
@@ -53,39 +53,66 @@ fn error_table(solved: Tuning) -> Text {
 }
 
 fn cell(solved: Tuning, aim: Aim) -> Text {
+  claim (result == "pure") == is_pure(aim, solved.granted)
+  claim (result == "free") == is_free(aim.interval, solved.granted)
+
   if solved.is_pure(aim) { return "pure" }
   if solved.error(aim) is some(error) { amounts.brief(error) } else { "free" }
 }
 
 // Intervals that have exactly the same error.
-data Group { error: Ratio, members: List<Interval> }
+data Group { error: Ratio, members: List<Aim> }
 
 // A heading, with the intervals that it's about on a line below it.
-fn listing(heading: Str, members: [Interval]) -> Text {
-  "  {heading}:\n    {members.map(interval => "{interval}").join(" ")}\n"
+fn listing(heading: Str, members: [Aim]) -> Text {
+  "  {heading}:\n    {members.map(aim => "{aim.interval}").join(" ")}\n"
 }
 
 // A family's twelve intervals. The groups are in order from the worst to the best.
-data Survey { groups: List<Group>, free: List<Interval> }
+data Survey { groups: List<Group>, free: List<Aim> }
 
 fn survey(solved: Tuning, family: Family) -> Survey {
-  var groups = List<Group>(), free = List<Interval>()
-  for from in circle_of_fifths() {
-    aim = family.aim(from)
+  claim result.free == free_among(family.aims(), solved)
+  claim every aim in family.aims() {
+    is_free(aim.interval, solved.granted) or any group in result.groups { group.members.has(aim) }
+  }
+
+  // Rule 3: an interval is listed under its own exact error, and so under "pure" just if it is.
+  claim every group in result.groups { group.is_true_of(solved) }
+
+  aims = family.aims()
+  var groups = List<Group>(), free = List<Aim>()
+  for done, aim in aims {
+    invariant free == free_among(aims[..done], solved)
+    invariant every group in groups { group.is_true_of(solved) }
+    invariant every earlier in aims[..done] {
+      is_free(earlier.interval, solved.granted)
+        or any group in groups { group.members.has(earlier) }
+    }
+
     error = solved.error(aim) else {
-      free.push(aim.interval)
+      free.push(aim)
       continue
     }
 
+    proof tuning.is_possible(solved)
+    proof pure_means_no_error(solved, error, aim)
     if groups.find_where(group => group.error.equals(error)) is some(at) {
-      groups[at].members.push(aim.interval)
+      proof equal_errors_are_alike(groups[at].error, error, aim, solved.granted)
+      groups[at].members.push(aim)
     } else {
-      groups.push(Group { error, members: [aim.interval] })
+      groups.push(Group { error, members: [aim] })
     }
   }
 
   groups.sort_with((a, b) => a.error.is_further_from_one(b.error))
   Survey { groups, free }
+}
+
+spec fn Group.is_true_of(self, solved: Tuning) -> Bool {
+  @members.size > 0 and every aim in @members {
+    is_error(@error, aim, solved.granted) and is_one(@error) == is_pure(aim, solved.granted)
+  }
 }
 
 // The errors of all twelve fifths together: seven octaves, divided by twelve pure fifths.

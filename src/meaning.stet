@@ -52,6 +52,24 @@ pub spec fn is_distance(ratio: Ratio, from: Note, to: Note, list: [Wish]) -> Boo
   }
 }
 
+// In every tuning that grants the wishes, an interval's ratio is this one times its pure one.
+pub spec fn is_error(ratio: Ratio, aim: Aim, list: [Wish]) -> Bool {
+  every tuning: Candidate {
+    if tuning.grants(list) { tuning.agrees(ratio, tuning.error(aim)) }
+  }
+}
+
+// The interval has no error in any tuning that grants the wishes.
+pub spec fn is_pure(aim: Aim, list: [Wish]) -> Bool {
+  every tuning: Candidate {
+    if tuning.grants(list) { tuning.error(aim) == 0 }
+  }
+}
+
+pub spec fn is_one(ratio: Ratio) -> Bool {
+  every prime: Int { ratio.product.power(prime) == 0 }
+}
+
 // In every tuning that grants the others, this ratio is how much too wide the wish's interval is:
 // for a `pure` wish its error, and for an `equal` one its error divided by that of any other on its
 // line.

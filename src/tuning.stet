@@ -3,7 +3,7 @@ part proofs/tuning
 
 import ./formula { Base, Formula, combine }
 import ./keyboard { Interval, Note }
-import ./meaning { Candidate, is_free, is_impossible, is_miss }
+import ./meaning { Candidate, is_error, is_free, is_impossible, is_miss }
 import ./pitches { Pitches }
 import ./ratio { Ratio }
 import ./wishes { Aim, Wish }
@@ -122,22 +122,14 @@ pub fn Tuning.size(self, interval: Interval) -> Ratio? {
 // Returns an interval's ratio divided by its pure one, or none if the wishes leave it free.
 pub fn Tuning.error(self, aim: Aim) -> Ratio? {
   claim (result is none) == is_free(aim.interval, @granted)
-  claim if result is some(error) {
-    every tuning: Candidate {
-      if tuning.grants(@granted) {
-        error.product.power(tuning.prime) * tuning.root == error.root * tuning.error(aim)
-      }
-    }
-  }
+  claim if result is some(error) { is_error(error, aim, @granted) }
 
   @settled(@pitches.error(aim))
 }
 
 // Rule 3: whether the wishes make an interval exactly pure. This looks at exponents alone.
 pub fn Tuning.is_pure(self, aim: Aim) -> Bool {
-  claim result == every tuning: Candidate {
-    if tuning.grants(@granted) { tuning.error(aim) == 0 }
-  }
+  claim result == meaning.is_pure(aim, @granted)
 
   proof error_by_columns(self, aim)
   @error(aim) is some(error) and error.is_one()
@@ -150,6 +142,13 @@ fn Tuning.settled(self, size: Formula) -> Ratio? {
 
   if size.unknown_note() is not none { return none }
   Ratio { product: size.known, root: @pitches.root }
+}
+
+// Some tuning grants the wishes, so what's claimed of all such tunings isn't empty.
+pub proof fn is_possible(tuning: Tuning) {
+  claim not is_impossible(tuning.granted)
+
+  prove every prime: Int { tuning.pitches.column(:prime(prime)).grants(tuning.granted) }
 }
 
 // Rule 1, as the report sees it: a pure wish has no error, and partners have the same one.

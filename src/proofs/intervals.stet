@@ -1,4 +1,4 @@
-// The lemmas behind the claims about the leftover error.
+// The lemmas behind the claims about the groups and the leftover error.
 part of intervals
 
 // The errors of all the fifths, without the fixed ones among the first `count`.
@@ -42,4 +42,19 @@ proof fn product_agrees(tuning: Candidate, a: Ratio, x: Int, b: Ratio, y: Int, b
   require a.root * b.root * both.product.power(tuning.prime)
     == both.root * (b.root * a.product.power(tuning.prime) + a.root * b.product.power(tuning.prime))
   claim tuning.agrees(both, x + y)
+}
+
+proof fn equal_errors_are_alike(a: Ratio, b: Ratio, aim: Aim, list: [Wish]) {
+  require every prime: Int {
+    b.root * a.product.power(prime) == a.root * b.product.power(prime)
+  }
+
+  require is_error(b, aim, list)
+  claim is_error(a, aim, list)
+  claim is_one(a) == is_one(b)
+}
+
+proof fn pure_means_no_error(solved: Tuning, error: Ratio, aim: Aim) {
+  require is_error(error, aim, solved.granted), not is_impossible(solved.granted)
+  claim is_one(error) == is_pure(aim, solved.granted)
 }

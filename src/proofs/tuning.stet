@@ -60,12 +60,6 @@ proof fn closes_gap(
   claim gap_in(after.column(base), wish, partner) == 0
 }
 
-proof fn is_possible(tuning: Tuning) {
-  claim not is_impossible(tuning.granted)
-
-  prove every prime: Int { tuning.pitches.column(:prime(prime)).grants(tuning.granted) }
-}
-
 proof fn size_by_columns(tuning: Tuning, interval: Interval) {
   claim if tuning.size(interval) is some(size) {
     size.root == tuning.pitches.root
