@@ -189,21 +189,74 @@ fn leftover(solved: Tuning) -> Text {
   text
 }
 
-fn shared_errors(solved: Tuning) -> Text {
-  var text = ""
-  for line in solved.granted.chunks_by(wish => wish.line) {
-    first = line[0]
-    if first.kind != :equal { continue }
-    outcome = if solved.error(first.aim) is some(error) {
-      "each {amounts.describe(error)}"
-    } else {
-      "free"
+// What an `equal` line came to. The error is none if it's free.
+data Share { line: Int, error: Ratio? }
+
+fn shares(solved: Tuning) -> List<Share> {
+  claim every wish in solved.granted {
+    if wish.kind == :equal {
+      any share in result { share.line == wish.line }
+    }
+  }
+
+  // Rule 1: it's the error of every interval on the line, measured from the ratio that she gave it.
+  claim every share in result { share.is_true_of(solved.granted) }
+
+  var found = List<Share>()
+  for at, wish in solved.granted {
+    invariant every share in found { share.is_true_of(solved.granted) }
+    invariant every earlier in solved.granted[..at] {
+      if earlier.kind == :equal {
+        any share in found { share.line == earlier.line }
+      }
     }
 
-    text += "  line {first.line}: {outcome}\n"
+    if wish.kind != :equal or found.last()?.line == wish.line { continue }
+    share = Share { line: wish.line, error: solved.error(wish.aim) }
+    proof one_speaks_for_its_line(share, wish, solved.granted)
+    found.push(share)
+  }
+
+  found
+}
+
+spec fn Share.is_true_of(self, list: [Wish]) -> Bool {
+  every wish in list {
+    if wish.kind == :equal and wish.line == @line {
+      if @error is some(error) {
+        is_error(error, wish.aim, list)
+      } else {
+        is_free(wish.aim.interval, list)
+      }
+    }
+  }
+}
+
+fn shared_errors(solved: Tuning) -> Text {
+  var text = ""
+  for share in shares(solved) {
+    outcome = if share.error is some(error) { "each {amounts.describe(error)}" } else { "free" }
+    text += "  line {share.line}: {outcome}\n"
   }
 
   if text.is_empty() { "" } else { "The errors that you asked to share:\n{text}" }
+}
+
+// Takes groups that are in order from the worst to the best, and returns the first with its ties.
+fn worst_of(groups: [Group]) -> List<Group> {
+  claim result.is_empty() == every group in groups { is_one(group.error) }
+  claim every group in result { groups.has(group) and not is_one(group.error) }
+  claim if groups.first_where(group => not is_one(group.error)) is some(top) {
+    (every group in result { group.error.is_as_far_from_one(top.error) })
+      and every group in groups {
+        if group.error.is_as_far_from_one(top.error) { result.has(group) }
+      }
+  }
+
+  top = groups.first_where(group => not group.error.is_one()) else return []
+
+  // An interval that's as wide as another is narrow is just as bad.
+  groups.filter(group => group.error.is_as_far_from_one(top.error))
 }
 
 fn worst(solved: Tuning) -> Text {
@@ -211,14 +264,8 @@ fn worst(solved: Tuning) -> Text {
   for family in Family.all {
     found = survey(solved, family)
     if not found.free.is_empty() { has_free = true }
-    top = found.groups.first() else continue
-    if top.error.is_one() { continue }
-
-    // An interval that's as wide as another is narrow is just as bad.
-    for group in found.groups {
-      if group.error.equals(top.error) or group.error.equals(top.error.inverse()) {
-        text += listing("{family.title}, {amounts.describe(group.error)}", group.members)
-      }
+    for group in worst_of(found.groups) {
+      text += listing("{family.title}, {amounts.describe(group.error)}", group.members)
     }
   }
 

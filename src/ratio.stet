@@ -43,6 +43,17 @@ pub fn Ratio.is_further_from_one(self, other: Ratio) -> Bool {
   combine(other.product, theirs, @product, 0 - mine).is_below_one()
 }
 
+// Whether this ratio is exactly the other, or its inverse.
+pub fn Ratio.is_as_far_from_one(self, other: Ratio) -> Bool {
+  claim result == any sign in [1, -1] {
+    every prime: Int {
+      other.root * @product.power(prime) == sign * @root * other.product.power(prime)
+    }
+  }
+
+  @equals(other) or @equals(other.inverse())
+}
+
 pub fn Ratio.inverse(self) -> Ratio {
   claim result.root == @root
   claim every prime: Int { result.product.power(prime) == 0 - @product.power(prime) }

@@ -36,5 +36,7 @@ test "ratios are ranked by how far they are from 1, whatever their direction and
   ]
 
   (a, b) = (each(0..4), each(0..4))
-  expect ranks[a][each(0, 1)].is_further_from_one(ranks[b][each(0, 1)]) == (a > b)
+  (first, second) = (ranks[a][each(0, 1)], ranks[b][each(0, 1)])
+  expect first.is_further_from_one(second) == (a > b)
+  expect first.is_as_far_from_one(second) == (a == b)
 }

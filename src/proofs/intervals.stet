@@ -58,3 +58,14 @@ proof fn pure_means_no_error(solved: Tuning, error: Ratio, aim: Aim) {
   require is_error(error, aim, solved.granted), not is_impossible(solved.granted)
   claim is_one(error) == is_pure(aim, solved.granted)
 }
+
+proof fn one_speaks_for_its_line(share: Share, wish: Wish, list: [Wish]) {
+  require list.has(wish), wish.kind == :equal, wish.line == share.line
+  require if share.error is some(error) {
+    is_error(error, wish.aim, list)
+  } else {
+    is_free(wish.aim.interval, list)
+  }
+
+  claim share.is_true_of(list)
+}
