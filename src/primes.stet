@@ -1,4 +1,6 @@
 // Fractions written as primes raised to whole powers, so that 5/4 is 2^-2 * 5.
+part proofs/primes
+
 import big
 
 pub type Term = u32 where it > 0
@@ -20,22 +22,66 @@ pub fn Product.octave() -> Product {
 }
 
 pub fn Product.of(numerator: Term, denominator: Term) -> Product {
+  claim every prime: Int {
+    result.power(prime)
+      == prime_factors(numerator).count_of(prime) - prime_factors(denominator).count_of(prime)
+  }
+
   combine(factorize(numerator), 1, factorize(denominator), -1)
 }
 
 fn factorize(number: Term) -> Product {
-  var powers = Map<Int, Int>(), rest = Int(number), divisor = 2
+  claim every prime: Int { result.power(prime) == prime_factors(number).count_of(prime) }
+
+  var powers = Map<Int, Int>()
+  factors = prime_factors(number)
+  for at, factor in factors {
+    invariant every prime: Int { (powers.get(prime) else 0) == factors[..at].count_of(prime) }
+
+    powers.increment(factor)
+  }
+
+  Product { powers }
+}
+
+// Rule 3 rests on this: comparing exponents only compares ratios if their bases really are primes.
+fn prime_factors(number: Term) -> List<Int> {
+  claim product_of(result) == number
+  claim every factor in result { is_prime(factor) }
+
+  var factors = List<Int>(), rest = Int(number), divisor = 2
   while divisor * divisor <= rest {
+    invariant rest >= 1 and divisor >= 2 and product_of(factors) * rest == number
+    invariant every factor in factors { is_prime(factor) }
+    invariant has_no_divisor_below(rest, divisor)
+
     if rest % divisor == 0 {
-      powers.increment(divisor)
+      proof factors_have_no_new_divisors(divisor, rest / divisor, divisor)
+      proof factors_have_no_new_divisors(rest / divisor, divisor, divisor)
+      factors.push(divisor)
       rest /= divisor
     } else {
       divisor += 1
     }
   }
 
-  if rest > 1 { powers.increment(rest) }
-  Product { powers }
+  if rest > 1 {
+    proof small_divisors_are_enough(rest, divisor)
+    factors.push(rest)
+  }
+
+  factors
+}
+
+spec fn product_of(factors: [Int]) -> Int {
+  last = factors.last() else return 1
+  product_of(factors[..factors.size - 1]) * last
+}
+
+spec fn is_prime(number: Int) -> Bool { number >= 2 and has_no_divisor_below(number, number) }
+
+spec fn has_no_divisor_below(number: Int, limit: Int) -> Bool {
+  every divisor in 2..limit { number % divisor != 0 }
 }
 
 // A prime that isn't written has the power 0.
