@@ -24,6 +24,65 @@ test "a wish holds its keys and its ratio" {
   expect aim.pure.primes() == [2, 7] and aim.pure.power(2) == -2 and aim.pure.power(7) == 1
 }
 
+table Letter | key: Int {
+  c          | 0
+  d          | 2
+  e          | 4
+  f          | 5
+  g          | 7
+  a          | 9
+  b          | 11
+}
+
+table Accidental | sign: Str | shift: Int {
+  natural        | ""        | 0
+  sharp          | "#"       | 1
+  flat           | "b"       | -1
+  music_sharp    | "♯"       | 1
+  music_flat     | "♭"       | -1
+}
+
+// The expected exponents are those of 2, 3 and 5.
+test "any two notes are read as those keys, at the agreed ratio or not at all" {
+  agreed: Map<Int, List<Int>> = Map.of_pairs([
+    (3, [1, 1, -1]),
+    (4, [-2, 0, 1]),
+    (5, [2, -1, 0]),
+    (7, [-1, 1, 0]),
+    (8, [3, 0, -1]),
+    (9, [0, -1, 1]),
+  ])
+
+  var spellings = List<(Text, Int)>()
+  for letter in Letter.all {
+    for accidental in Accidental.all {
+      key = (letter.key + accidental.shift + 12) % 12
+      spellings.push(("{letter.name.upper_ascii()}{accidental.sign}", key))
+    }
+  }
+
+  for (low, from) in spellings {
+    for (high, to) in spellings {
+      name = "{low}-{high}"
+      if agreed.get((to - from + 12) % 12) is some(exponents) {
+        wish = parse("pure {name}").wishes[0]
+        expect wish.aim.interval == Interval { from, to } and wish.label.starts_with("{name}=")
+        expect [2, 3, 5].map(prime => wish.aim.pure.power(prime)) == exponents
+        expect wish.aim.pure.primes().all(prime => prime <= 5)
+      } else if from == to {
+        expect problem_in("pure {name}") == :same_key(name)
+      } else {
+        expect problem_in("pure {name}") == :needs_ratio(name)
+      }
+    }
+  }
+}
+
+test "a written ratio covers its whole chain, and no other word" {
+  found = parse("equal C-E-G#=81/64 G#-C").wishes
+  expect found.map(wish => wish.aim.pure.power(3)) == [4, 4, 0]
+}
+
 expect parse("").reference == Reference { note: 9, hertz: 440.0 }
 expect parse("pitch C 261.5").reference == Reference { note: 0, hertz: 261.5 }
 
@@ -55,6 +114,33 @@ test "a ratio has to suit its keys" {
 }
 
 expect problem_in("pure C-G=19/12 C-G=17/12 C-G=4294967295/2863311530") is none
+
+// A tritone is the square root of 2, and these two fractions are within 1e-18 of it.
+test "a semitone from the keys is an exact limit" {
+  (below, above) = ("1855077841/1311738121", "768398401/543339720")
+  expect problem_in("pure C-G={below}") == :wrong_size("C-G={below}")
+  expect problem_in("pure C-F={above}") == :wrong_size("C-F={above}")
+  expect problem_in("pure C-G={above} C-F={below}") is none
+}
+
+expect parse("pitch A 20").reference.hertz == 20.0
+expect parse("pitch A 20000").reference.hertz == 20_000.0
+
+fn message_for(text: Str) -> Text { problem_in(text)?.message() else "none" }
+
+test message_for {
+  "wide C-G"                 => "a line begins with pure, equal or pitch, and not with 'wide'"
+  "pure C"                   => "'C' isn't an interval, such as C-G or C-D=9/8"
+  "pure G#-Ab"               => "G#-Ab names one key twice, and octaves are always pure"
+  "pure C-G=3"               => "'3' isn't a ratio, such as 9/8, of whole numbers from 1 to 4,294,967,295"
+  "pure D-E"                 => "D-E has several pure ratios, so say which, as in C-D=9/8"
+  "pure C-G=2/3"             => "in C-G=2/3, the ratio is a semitone or more from the step up between those keys"
+  "pure"                     => "pure needs at least one interval"
+  "equal C-G"                => "equal needs at least two intervals to share the error"
+  "pitch A"                  => "pitch needs a note and a frequency from 20 to 20000 Hz, as in: pitch A 415"
+  "pitch A 440\npitch A 440" => "only one note can be given a pitch"
+  "pure C-H\nwide"           => "'H' isn't a note, such as C, F# or Bb"
+}
 
 test "a pitch is one note and a frequency that can be heard" {
   rest = each("", "A", "A 440 Hz", "A x", "A 19.9", "A 20001", "A -440", "A nan", "A inf")
