@@ -32,7 +32,7 @@
 - If there are several circles, one is shown, of those that close earliest in the sheet. It needn't
   be the shortest.
 - Wishes that fix a note no higher than one to its left are solved, with a warning, however slightly
-  the two cross.
+  the two cross. Each note is compared with the nearest one to its right that's at a fixed distance.
 - The table of errors and the worst intervals cover fifths and thirds, and judge them against 3/2,
   5/4 and 6/5 even where she wrote another ratio. They're ranked exactly, and exact ties for the
   worst are all listed.

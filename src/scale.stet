@@ -97,16 +97,31 @@ spec fn is_tied(from: Note, to: Note, solved: Tuning) -> Bool {
 fn order_warnings(solved: Tuning) -> Text {
   var text = ""
   for note in 0..12 {
-    for semitones in 1..12 {
-      step = Interval.above(note, semitones)
-      size = solved.size(step) else continue
-      if size.is_one() or size.is_below_one() {
-        text += "Warning: {note_name(step.to)} isn't higher than the {note_name(note)} to its left.\n"
-      }
-
-      break
+    (neighbor, size) = next_tied(solved, note) else continue
+    if size.is_one() or size.is_below_one() {
+      text += "Warning: {note_name(neighbor)} isn't higher than the {note_name(note)} to its left.\n"
     }
   }
 
   if text.is_empty() { "" } else { "\n{text}" }
+}
+
+// Returns the nearest key to the right that's at a fixed distance from a note, and that distance.
+fn next_tied(solved: Tuning, note: Note) -> (Note, Ratio)? {
+  claim every semitones in 1..12 {
+    if is_tied(note, (note + semitones) % 12, solved) {
+      result is some((neighbor, _)) and (neighbor - note + 12) % 12 <= semitones
+    }
+  }
+
+  claim if result is some((neighbor, size)) {
+    neighbor != note and solved.size(Interval { from: note, to: neighbor }) == size
+  }
+
+  for semitones in 1..12 {
+    step = Interval.above(note, semitones)
+    if solved.size(step) is some(size) { return (step.to, size) }
+  }
+
+  none
 }

@@ -66,6 +66,16 @@ test "notes that cross over a free key are pointed out" {
   // The same, a sixth higher, where the free key is the next octave's C.
   expect report_of("pure B-F#=17/12 F#-A=9/8 A-C#=6/5")
     .ends_with("\n\nWarning: C# isn't higher than the B to its left.\n")
+
+  // Here there are three free keys between the two.
+  expect report_of("pure C-F=19/15 F-G-A-B=16/15 B-E=19/15")
+    .ends_with("\n\nWarning: E isn't higher than the C to its left.\n")
+}
+
+test "a note is only compared with the nearest one that it's tied to" {
+  // Both D and Eb end up below C#.
+  warnings = report_of("pure C#-G#=17/12 G#-B=9/8 B-D=17/15 B-Eb=6/5").split_text("Warning: ")
+  expect warnings[1..] == ["D isn't higher than the C# to its left.\n"]
 }
 
 // Each pair of thirds differs by about 1e-16 cents, which is lost in a float's rounding.
