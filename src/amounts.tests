@@ -18,3 +18,22 @@ test "an error too small to show is neither pure nor 0.00" {
   expect brief(tiny) == "<0.01"
   expect describe(tiny) == "under 0.01 cents off (a factor of 2^-6 * 5^-6 * 101 * 9901)"
 }
+
+test "an error gets a size and a direction from 0.01 cents up" {
+  // These are 0.00995 and 0.01001 cents.
+  expect brief(error_of(174_001, 174_000)) == "<0.01"
+  expect brief(error_of(174_000, 174_001)) == "<0.01"
+  expect brief(error_of(173_001, 173_000)) == "+0.01"
+  expect brief(error_of(173_000, 173_001)) == "-0.01"
+}
+
+test "a part of a comma is given in lowest terms" {
+  expect describe(error_of(6_400, 6_561, 7)) == "6.14 cents narrow (2/7 of the syntonic comma)"
+  expect describe(error_of(6_400, 6_561, 6)) == "7.17 cents narrow (1/3 of the syntonic comma)"
+  expect describe(error_of(6_561, 6_400, 2)) == "21.51 cents wide (the syntonic comma)"
+}
+
+test "an error that's almost a comma isn't called one" {
+  expect describe(error_of(4_050_000_001, 4_000_000_000))
+    .starts_with("21.51 cents wide (a factor of ")
+}

@@ -42,6 +42,16 @@ test "quarter-comma meantone leaves the error to its wolf" {
     """
 }
 
+test "fifths with the same error are listed together, and the pure ones last" {
+  expect leftover(solved_from("equal C-G-D-A B-F#\npure A-E-B F#-C#-G#-Eb-Bb-F-C")).lines()[2..]
+    == [
+      "  5.87 cents narrow (1/4 of the Pythagorean comma):",
+      "    C-G G-D D-A B-F#",
+      "  pure:",
+      "    Eb-Bb Bb-F F-C A-E E-B F#-C# C#-G# G#-Eb",
+    ]
+}
+
 test "free fifths are told what they have to share" {
   expect leftover(solved_from("equal C-G-D-A-E\npure C-E E-B-F#")).ends_with(
     "  free, but together 1.95 cents narrow (the schisma):\n    Eb-Bb Bb-F F-C F#-C# C#-G# G#-Eb\n"

@@ -50,6 +50,7 @@ test "if C is free, notes are measured from the one whose pitch is given" {
     """
 }
 
+expect report_of("pitch C 261.625").starts_with("C is 261.625 Hz. ")
 expect report_of("pure D-A").contains("\nD     2 * 3^-1    -701.96  293.33\n")
 
 test "notes that meet or cross are pointed out" {
