@@ -109,8 +109,6 @@ proof fn every_member_is_needed(members: [Wish], suspects: [Wish], culprit: Int)
   spec more = [suspects[culprit]] + members
   claim every at in 0..more.size { not is_impossible(more.without(at) + suspects[..culprit]) } by {
     if at > 0 {
-      prove more.without(at) == [suspects[culprit]] + members.without(at - 1)
-
       // An earlier member was needed beside all of the suspects, so it's needed beside fewer.
       stays_impossible(more.without(at) + suspects[..culprit], members.without(at - 1) + suspects)
     }
@@ -121,15 +119,9 @@ proof fn only_the_last_member_clashes(members: [Wish], suspects: [Wish], at: Int
   require 0 <= at < members.size, is_impossible((members + suspects)[..at + 1])
   require not is_impossible(members.without(members.size - 1) + suspects)
   claim at == members.size - 1
-
-  if at < members.size - 1 {
-    stays_impossible((members + suspects)[..at + 1], members.without(members.size - 1) + suspects)
-  }
 }
 
 proof fn shorter_sheets_can_hold(list: [Wish], size: Int) {
   require 0 <= size <= list.size, not is_impossible(list[..size])
-  claim every end in 0..=size { not is_impossible(list[..end]) } by {
-    stays_impossible(list[..end], list[..size])
-  }
+  claim every end in 0..=size { not is_impossible(list[..end]) }
 }

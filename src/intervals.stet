@@ -203,18 +203,9 @@ fn shares(solved: Tuning) -> List<Share> {
   claim every share in result { share.is_true_of(solved.granted) }
 
   var found = List<Share>()
-  for at, wish in solved.granted {
-    invariant every share in found { share.is_true_of(solved.granted) }
-    invariant every earlier in solved.granted[..at] {
-      if earlier.kind == :equal {
-        any share in found { share.line == earlier.line }
-      }
-    }
-
+  for wish in solved.granted {
     if wish.kind != :equal or found.last()?.line == wish.line { continue }
-    share = Share { line: wish.line, error: solved.error(wish.aim) }
-    proof one_speaks_for_its_line(share, wish, solved.granted)
-    found.push(share)
+    found.push(Share { line: wish.line, error: solved.error(wish.aim) })
   }
 
   found

@@ -56,8 +56,6 @@ fn prime_factors(number: Term) -> List<Int> {
     invariant has_no_divisor_below(rest, divisor)
 
     if rest % divisor == 0 {
-      proof factors_have_no_new_divisors(divisor, rest / divisor, divisor)
-      proof factors_have_no_new_divisors(rest / divisor, divisor, divisor)
       factors.push(divisor)
       rest /= divisor
     } else {

@@ -29,10 +29,6 @@ proof fn chain_of_fifths(tuning: Candidate, fifths: [Aim], pure: Product, count:
     chain_of_fifths(tuning, fifths, pure, count - 1)
     last = fifths[count - 1]
     prove last.pure.power(tuning.prime) == pure.power(tuning.prime)
-    prove last.interval.to == end % 12 and last.interval.from == (end - 7) % 12
-    prove end / 12 == (end - 7) / 12 + if last.interval.to < last.interval.from { 1 } else { 0 }
-    prove total_of(tuning, fifths[..count])
-      == total_of(tuning, fifths[..count - 1]) + tuning.error(last)
   }
 }
 
@@ -57,15 +53,4 @@ proof fn equal_errors_are_alike(a: Ratio, b: Ratio, aim: Aim, list: [Wish]) {
 proof fn pure_means_no_error(solved: Tuning, error: Ratio, aim: Aim) {
   require is_error(error, aim, solved.granted), not is_impossible(solved.granted)
   claim is_one(error) == is_pure(aim, solved.granted)
-}
-
-proof fn one_speaks_for_its_line(share: Share, wish: Wish, list: [Wish]) {
-  require list.has(wish), wish.kind == :equal, wish.line == share.line
-  require if share.error is some(error) {
-    is_error(error, wish.aim, list)
-  } else {
-    is_free(wish.aim.interval, list)
-  }
-
-  claim share.is_true_of(list)
 }

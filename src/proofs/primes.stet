@@ -1,27 +1,13 @@
 // The lemmas behind the claim that a number's factors are primes.
 part of primes
 
-proof fn factors_have_no_new_divisors(factor: Int, other: Int, limit: Int) {
-  require factor > 0, other > 0, has_no_divisor_below(factor * other, limit)
-  claim has_no_divisor_below(factor, limit)
-
-  prove every divisor in 2..limit { factor % divisor != 0 } by {
-    if factor % divisor == 0 {
-      multiple_divides(divisor, factor / divisor * other, factor * other)
-    }
-  }
-}
-
 // If a number has a divisor that's at least its square root, the quotient is a smaller one.
 proof fn small_divisors_are_enough(number: Int, limit: Int) {
   require number >= 2, limit >= 2, number < limit * limit, has_no_divisor_below(number, limit)
   claim is_prime(number)
 
   prove every divisor in limit..number { number % divisor != 0 } by {
-    if number % divisor == 0 {
-      prove 2 <= number / divisor < limit
-      multiple_divides(number / divisor, divisor, number)
-    }
+    if number % divisor == 0 { multiple_divides(number / divisor, divisor, number) }
   }
 }
 
