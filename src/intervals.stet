@@ -77,6 +77,8 @@ fn survey(solved: Tuning, family: Family) -> Survey {
     is_free(aim.interval, solved.granted) or any group in result.groups { group.members.has(aim) }
   }
 
+  claim every group in result.groups, aim in group.members { family.aims().has(aim) }
+
   // Rule 3: an interval is listed under its own exact error, and so under "pure" just if it is.
   claim every group in result.groups { group.is_true_of(solved) }
 
@@ -85,6 +87,7 @@ fn survey(solved: Tuning, family: Family) -> Survey {
   for done, aim in aims {
     invariant free == free_among(aims[..done], solved)
     invariant every group in groups { group.is_true_of(solved) }
+    invariant every group in groups, member in group.members { aims.has(member) }
     invariant every earlier in aims[..done] {
       is_free(earlier.interval, solved.granted)
         or any group in groups { group.members.has(earlier) }
