@@ -49,22 +49,45 @@ read, and 3 if the output couldn't be written.
 
 ## What's proved, and what's tested
 
-These are proved for any list of wishes, about the exact ratios that the solver returns. What it
-means to grant a wish is set down in src/meaning.stet.
+These are proved for any list of wishes, about the exact ratios that the solver returns and the
+report is made from. What it means to grant a wish is set down in src/meaning.stet.
 
+**The tuning**
 - Pure wishes have no error, and those that share the error have exactly the same one, unless it's
   free for all of them.
-- An interval and its inversion make exactly an octave, and twelve fifths make exactly seven.
+- An interval and its inversion make exactly an octave. If all twelve fifths are fixed, their ratios
+  make exactly seven octaves.
 - An interval gets a ratio only if it has that ratio in every tuning that grants the wishes. An
   interval is free, or a note has no frequency, just if it can be moved without breaking a wish.
-- An interval is judged pure just if its exponents are those of the pure ratio in every such tuning.
-- A circle is found just if the wishes can't all hold. It's made of your own wishes, it can't hold,
-  and it can if any one of them is left out.
+- A note's exact form is its distance, in every such tuning, from the note that the table is
+  measured from. A free note that's tied to lower ones gets its distance from the lowest of them.
 
-These are only tested: reading the wishes, splitting a ratio into primes, measuring the table's
-notes from C, the cents and frequencies, the amount by which a circle misses, what's left for free
-fifths, the choice of the worst intervals, and turning all of that into text. The tests use
-historical tunings, and compare random wishes with a separate, plain solver.
+**The errors**
+- The numbers of a ratio are split into real primes, which multiply back to them.
+- An interval is called pure, in the table or in the list of fifths, just if its exponents are those
+  of the pure ratio in every such tuning.
+- Every fifth is listed as free or under its own exact error. What's left for the free fifths is
+  what their errors come to together, however they're tuned.
+- Each `equal` line is given the error of every interval on it, measured from your own ratios.
+- Some fifth is listed as the worst unless all the fixed ones are pure. Those listed are exactly as far
+  from pure as each other, and no exact tie is left out. The same goes for each kind of third. That
+  they're the furthest from pure is only tested.
+- For a warning, each note is compared with the nearest one to its right that it's tied to. Which of
+  the two is higher is only tested.
 
-That the solver's divisions come out whole, and that its numbers don't overflow, is checked on every
-run. If either failed, the command would stop with an error.
+**The circle**
+- A circle is found, and the command chooses exit code 1 and not 0, just if the wishes can't all
+  hold. It's made of your own wishes, it can't hold, and it can if any one of them is left out.
+- No circle closes earlier in the sheet.
+- The amount by which it misses is how far its last wish is from being pure, or from its share of
+  the error, whenever the others hold. That amount is never nothing.
+
+The proofs begin with the wishes that were read, and end with those ratios and lists. So these are
+only tested: reading the wishes, the usual ratios, the cents and frequencies, which of two ratios is
+larger, the names of the commas, the order of each list, and turning all of that into text. The tests
+use historical tunings and ratios too close for floats to tell apart. They also read back the report
+on random wishes, and compare it with a separate, plain solver.
+
+No proof says that the command finishes. That the solver's divisions come out whole, that its numbers
+don't overflow, and that a note with a frequency also has an exact form, is checked on every run. If
+one of those failed, the command would stop with an error.
