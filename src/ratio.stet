@@ -68,6 +68,12 @@ pub fn Ratio.times(self, other: Ratio) -> Ratio {
   }
 
   root = @root / @root.gcd(other.root) * other.root
+
+  // These steps keep the proof quick: the new root is a multiple of both.
+  spec common = @root.gcd(other.root)
+  prove root == other.root / common * @root
+  prove root / @root * @root == root
+  prove root / other.root * other.root == root
   Ratio { product: combine(@product, root / @root, other.product, root / other.root), root }
 }
 
