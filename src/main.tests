@@ -47,6 +47,15 @@ test "wishes that can't all hold give no tuning, and exit with 1" with scenarios
   })
 }
 
+test "a sheet whose lines end in CR alone gets the same answer" with scenarios {
+  with_tool(() => {
+    sheet_text = "# St Anne's\npure F-C-G-D-A-E\npure C-E\n"
+    result = run_command("", input: sheet_text.replace("\n", "\r"))
+    expect result.exit_code == 1
+    expect result == run_command("", input: sheet_text)
+  })
+}
+
 fn refusal(message: Str) -> CommandResult {
   CommandResult { exit_code: 2, stderr: "temper: {message}\n" }
 }
