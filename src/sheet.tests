@@ -1,3 +1,6 @@
+import unicode
+import ./model
+
 fn summary(text: Str) -> Text {
   parse(text).wishes.map(wish => "{wish.line} {wish.kind.name} {wish.label}").join(", ")
 }
@@ -16,6 +19,49 @@ expect summary("pure C-Eb C-F C-Ab C-A C-Eb=7/6")
 
 test "comments, blank lines, tabs and what Windows adds are skipped, but sharps aren't" {
   expect summary("\u{feff}# plan\r\n\r\n\tpure  F#-C# # not B-F#\r\n") == "3 pure F#-C#=3/2"
+}
+
+// Every way to end a line that Unicode has (its Annex 14, on mandatory breaks).
+table LineEnd         | characters: Str {
+  line_feed           | "\n"
+  windows             | "\r\n"
+  carriage_return     | "\r"
+  vertical_tab        | "\u{b}"
+  form_feed           | "\u{c}"
+  next_line           | "\u{85}"
+  line_separator      | "\u{2028}"
+  paragraph_separator | "\u{2029}"
+}
+
+// A line as she types it. It may have wishes, a comment, both or neither.
+data Typed { wishes: model.Line?, comment: Text?, end: LineEnd }
+
+fn Typed.text(self) -> Text {
+  // The indent keeps one line's CR and the next one's LF from making a single CR LF.
+  var text = " "
+  if @wishes is some(line) { text += model.sheet_text([line]).trim() }
+  if @comment is some(comment) {
+    text += " #"
+    for char in comment.chars {
+      if unicode.is_printable(char) { text.push_char(char) }
+    }
+  }
+
+  text + @end.characters
+}
+
+test "every wish is read, on its own line, whatever the comments and line ends" (
+  lines: List<Typed>,
+) {
+  var expected = List<Text>()
+  for index, line in lines {
+    written = line.wishes else continue
+    for item in model.items([written]) {
+      expected.push("{index + 1} {if item.is_pure { "pure" } else { "equal" }} {item.named.word()}")
+    }
+  }
+
+  expect summary(lines.map(line => line.text()).join("")) == expected.join(", ")
 }
 
 test "a wish holds its keys and its ratio" {
