@@ -28,6 +28,8 @@
   its keys, which catches one that's upside down. Its two numbers go up to 4,294,967,295.
 - A wish between two names of one key, an `equal` line with one interval, a second `pitch` line and
   a pitch outside 20 to 20,000 Hz are refused. Only the first mistake in a sheet is reported.
+- A line, and any comment on it, ends at LF, CR LF, CR, a vertical tab, a form feed, U+0085, U+2028
+  or U+2029. Each counts as one line where a line's number is shown.
 - Wishes that repeat or follow from others are accepted.
 - If there are several circles, one is shown, of those that close earliest in the sheet. It needn't
   be the shortest.

@@ -1,5 +1,6 @@
 // Reads a sheet of wishes. README.md describes the format.
 import big
+import unicode
 import ./keyboard { Interval, Note }
 import ./primes { Product, Term }
 import ./wishes { Aim, Kind, Wish }
@@ -48,7 +49,7 @@ pub fn Problem.message(self) -> Text {
 
 pub fn parse(text: Str) -> Sheet {
   var reference: Reference? = none, all_wishes = List<Wish>()
-  for index, content in text.trim_prefix("\u{feff}").lines() {
+  for index, content in split_lines(text.trim_prefix("\u{feff}")) {
     line = index + 1
     words = words_before_comment(content)
     [keyword, ..] = words else continue
@@ -67,6 +68,16 @@ pub fn parse(text: Str) -> Sheet {
   }
 
   Sheet { reference: reference else concert_pitch, wishes: all_wishes }
+}
+
+// Splits at every line end that Unicode has. `lines` knows only LF and CR LF, which would let a
+// comment run on over wishes that her editor shows on later lines.
+fn split_lines(text: Str) -> List<Str> {
+  text.lines().flat_map(line => unicode.split_where(line, is_line_end))
+}
+
+fn is_line_end(char: Char) -> Bool {
+  char is '\r' | '\u{b}' | '\u{c}' | '\u{85}' | '\u{2028}' | '\u{2029}'
 }
 
 // A # inside a word is a sharp, so only one that begins a word starts a comment.
