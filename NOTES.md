@@ -9,6 +9,15 @@
   distance from that one.
 - **Which ratio is "pure"?** The fifth, the fourth, the thirds and the sixths have one that everyone
   agrees on. Other intervals have rivals, such as 9/8 and 10/9, so she has to write the ratio.
+- **Should the report judge an interval by the ratio that she wrote?** Here it doesn't. With
+  `pure C-Eb=7/6 E-G=32/27`, C-Eb is tuned as she asked, but it's shown as 48.77 cents narrow and as
+  the worst minor third. The report could call it pure, and leave it out of the worst.
+- **Is a ratio after a chain meant for every step?** Here it is. So `pure C-E-G=6/5` makes C-E 6/5
+  too, which leaves C-G 70.67 cents narrow, with no warning. It could apply to the last step alone,
+  or be refused if the steps differ in size.
+- **Should a ratio be refused if it's nearer to other keys?** Here it's accepted up to a semitone
+  away, so a slip such as `pure C-E=6/5` or `pure C-Ab=3/2` is solved as written. A limit of half a
+  semitone would catch those, but would refuse some wide wolves that she might mean.
 
 ## Rules that must always hold
 1. Every wish holds exactly in the tuning that I'm shown: pure intervals are pure, and those that
@@ -35,8 +44,8 @@
   be the shortest.
 - Wishes that fix a note no higher than one to its left are solved, with a warning, however slightly
   the two cross. Each note is compared with the nearest one to its right that's at a fixed distance.
-- The table of errors and the worst intervals cover fifths and thirds, and judge them against 3/2,
-  5/4 and 6/5 even where she wrote another ratio. They're ranked exactly, and exact ties for the
-  worst are all listed.
+- The table of errors and the worst intervals cover only fifths and thirds. They're ranked exactly,
+  and exact ties for the worst are all listed. Free ones aren't ranked, even where the error that's
+  left for them means that one will be worse.
 - An error below 0.01 cents is shown as `<0.01`, with no direction, and never as pure.
 - The report has one spelling for each key: C# Eb F# G# Bb. A circle is listed in her own spelling.

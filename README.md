@@ -26,6 +26,8 @@ Put your wishes in a text file, or send them to standard input. This is quarter-
 - A note is a capital letter, with or without a `#` or a `b`. G# and Ab are the same key.
 - Fifths are pure at 3/2, fourths at 4/3, thirds at 5/4 and 6/5, and sixths at 5/3 and 8/5. For
   any other interval or ratio, write it, as in `C-D=9/8` or `C-Eb=7/6`.
+- A ratio at the end of a chain is for **every** step of it, so `C-D-E=9/8` is `C-D=9/8 D-E=9/8`.
+  To give it to one step, write that step apart, as in `C-E E-G=6/5`.
 - A `#` at the start of a word begins a comment.
 
 ## What you get
@@ -38,7 +40,9 @@ First comes each note's exact form, with its approximate size and frequency:
     D     2^-1 * 5^(1/2)   193.16  277.53
 
 Then come how far each fifth and third is from pure, which fifths carry the leftover error, the
-amount that each `equal` line came to, and the worst intervals.
+amount that each `equal` line came to, and the worst intervals. Fifths and thirds are always judged
+against 3/2, 5/4 and 6/5 there, so a third that you made pure at 7/6 is shown as narrow, and may be
+listed as the worst. Only the amount for an `equal` line is measured from your own ratios.
 
 A note that your wishes don't fix is marked `free`, and gets no pitch (try examples/unfinished.txt).
 If your wishes can't all hold, you get the circle of those that are to blame, and how far it is from
