@@ -69,7 +69,7 @@ report is made from. What it means to grant a wish is set down in src/meaning.st
 **The errors**
 - The numbers of a ratio are split into real primes, which multiply back to them.
 - An interval is called pure, in the table or in the list of fifths, just if its exponents are those
-  of the pure ratio in every such tuning.
+  of the usual ratio in every such tuning.
 - Every fifth is listed as free or under its own exact error. What's left for the free fifths is
   what their errors come to together, however they're tuned.
 - Each `equal` line is given the error of every interval on it, measured from your own ratios.
@@ -87,10 +87,13 @@ report is made from. What it means to grant a wish is set down in src/meaning.st
   the error, whenever the others hold. That amount is never nothing.
 
 The proofs begin with the wishes that were read, and end with those ratios and lists. So these are
-only tested: reading the wishes, the usual ratios, the cents and frequencies, which of two ratios is
-larger, the names of the commas, the order of each list, and turning all of that into text. The tests
-use historical tunings and ratios too close for floats to tell apart. They also read back the report
-on random wishes, and compare it with a separate, plain solver.
+only tested: reading the wishes, the usual ratios, which keys make a fifth or a third, the cents and
+frequencies, which of two ratios is larger, the names of the commas, the order of each list, putting
+each list in its place in the report, turning it into text, and exiting with the code that was chosen.
+
+The tests use historical tunings and ratios too close for floats to tell apart. They check that every
+wish is read from random sheets with comments and every kind of line end. They also read back the
+report on random wishes, and compare it with a separate, plain solver.
 
 No proof says that the command finishes. That the solver's divisions come out whole, that its numbers
 don't overflow, and that a note with a frequency also has an exact form, is checked on every run. If
