@@ -229,7 +229,7 @@ test "each equal line is told the error of every interval on it" (lines: [model.
   kept = model.without_clashes(lines)
   (solved, expected) = both_solutions(kept)
   rows = shared_errors(solved).lines().filter(row => row.starts_with("  line "))
-  expect rows.size == kept.count(line => line is not :pure(_))
+  expect rows.size == kept.count(line => not line.is_pure())
 
   for item in model.items(kept) {
     if item.is_pure { continue }

@@ -12,12 +12,26 @@ pub table Step | semitones: Int | numerator: Int | denominator: Int {
   seventh      | 10             | 7              | 4
   // These rivals of the usual ratios make near ties, and notes that meet or cross.
   near_fifth   | 7              | 6001           | 4000
-  low_third    | 4              | 6              | 5
-  high_third   | 3              | 5              | 4
+  low_third    | 4              | 27             | 22
+  high_third   | 3              | 11             | 9
+  low_fourth   | 5              | 64             | 49
+}
+
+// A run of narrow steps that ends at about the pitch where it began, but on a key to the right.
+// Steps that are drawn one at a time hardly ever add up to that.
+pub type Squeeze = meets | crosses | just_clears | crosses_two_keys
+
+fn Squeeze.steps(self) -> List<Step> {
+  match self {
+    :meets => [:seventh, :seventh, :low_fourth]
+    :crosses => [:low_third, :low_third, :low_fourth]
+    :just_clears => [:major_third, :low_third, :low_fourth]
+    :crosses_two_keys => [:low_third, :low_third, :seventh, :low_third, :low_third]
+  }
 }
 
 pub data Named { from: Key, step: Step }
-pub type Line = pure(Named) | pair(Named, Named) | triple(Named, Named, Named)
+pub type Line = pure(Named) | pair(Named, Named) | triple(Named, Named, Named) | run(Key, Squeeze)
 
 // One named interval, with its line's number from 1.
 pub data Item { line: Int, is_pure: Bool, named: Named }
@@ -39,12 +53,19 @@ fn Line.members(self) -> List<Named> {
     :pure(a) => [a]
     :pair(a, b) => [a, b]
     :triple(a, b, c) => [a, b, c]
+    :run(start, squeeze) => {
+      var run = List<Named>()
+      for step in squeeze.steps() { run.push(Named { from: run.last()?.to() else start, step }) }
+      run
+    }
   }
 }
 
+pub fn Line.is_pure(self) -> Bool { self is :pure(_) | :run(_, _) }
+
 pub fn sheet_text(lines: [Line]) -> Text {
   texts = lines.map(line => {
-    keyword = if line is :pure(_) { "pure" } else { "equal" }
+    keyword = if line.is_pure() { "pure" } else { "equal" }
     "{keyword} {line.members().map(named => named.word()).join(" ")}\n"
   })
 
@@ -55,7 +76,7 @@ pub fn items(lines: [Line]) -> List<Item> {
   var all = List<Item>()
   for index, line in lines {
     for named in line.members() {
-      all.push(Item { line: index + 1, is_pure: line is :pure(_), named })
+      all.push(Item { line: index + 1, is_pure: line.is_pure(), named })
     }
   }
 

@@ -54,40 +54,53 @@ expect report_of("pitch C 261.625").starts_with("C is 261.625 Hz. ")
 expect report_of("pure D-A").contains("\nD     2 * 3^-1    -701.96  293.33\n")
 
 test "notes that meet or cross are pointed out" {
-  expect report_of("pure C-E=6/5 C-Eb").ends_with("E isn't higher than the Eb to its left.\n")
-  expect report_of("pure G-B=4/3 G-C=13/10").ends_with("C isn't higher than the B to its left.\n")
+  // The first three steps make exactly an octave, and the second three make a little less.
+  expect report_of("pure Eb-F#-A=7/6 A-E=72/49")
+    .ends_with("E isn't higher than the Eb to its left.\n")
+  expect report_of("pure B-D-F=7/6 F-C=22/15").ends_with("C isn't higher than the B to its left.\n")
   expect not report_of("pure C-E C-Eb").contains("Warning")
 }
 
 test "notes that cross over a free key are pointed out" {
-  // Three very narrow steps leave E below D, and Eb is free.
-  expect report_of("pure D-A=17/12 A-C=9/8 C-E=6/5")
+  // Five very narrow steps leave E below D, and Eb is free.
+  expect report_of("pure D-F-G#-B=22/19 B-C#=12/11 C#-E=22/19")
     .ends_with("\n\nWarning: E isn't higher than the D to its left.\n")
 
   // The same, a sixth higher, where the free key is the next octave's C.
-  expect report_of("pure B-F#=17/12 F#-A=9/8 A-C#=6/5")
+  expect report_of("pure B-D-F-G#=22/19 G#-Bb=12/11 Bb-C#=22/19")
     .ends_with("\n\nWarning: C# isn't higher than the B to its left.\n")
 
-  // Here there are three free keys between the two.
-  expect report_of("pure C-F=19/15 F-G-A-B=16/15 B-E=19/15")
+  // Here there are three free keys between the two. The shared error is 97 cents narrow.
+  expect report_of("pure F#-G#=12/11\nequal F#-G#=15/13 C-F=13/10 F-B=11/8 B-E=13/10")
     .ends_with("\n\nWarning: E isn't higher than the C to its left.\n")
 }
 
 test "a note is only compared with the nearest one that it's tied to" {
   // Both D and Eb end up below C#.
-  warnings = report_of("pure C#-G#=17/12 G#-B=9/8 B-D=17/15 B-Eb=6/5").split_text("Warning: ")
+  warnings = report_of("pure C#-E-G-Bb=22/19 Bb-C-D=12/11 C-Eb=22/19").split_text("Warning: ")
   expect warnings[1..] == ["D isn't higher than the C# to its left.\n"]
 }
 
-// Each pair of thirds differs by about 1e-16 cents, which is lost in a float's rounding.
+// Each pair of thirds differs by about 1e-16 cents, which is lost in a float's rounding. A sheet's
+// other three steps make exactly an octave, so <Eb> and <E> are those notes' distances from C.
 test "notes are warned of just if they cross, however slightly" {
-  (lower, higher) = each(
-    ("3134699929/2531969374", "3033892627/2450544993"),
-    ("2680968641/2225437259", "2203925280/1829449759"),
+  (lower, higher, template) = each(
+    (
+      "3134699929/2531969374",
+      "3033892627/2450544993",
+      "pure C-E=<E> C-D=8/7 D-F#=<Eb> F#-Bb=9/7 Bb-Eb=49/36",
+    ),
+    (
+      "2680968641/2225437259",
+      "2203925280/1829449759",
+      "pure C-Eb=<Eb> C-G=72/49 G-Bb=<E> Bb-C#-E=7/6",
+    ),
   )
 
-  expect report_of("pure C-Eb={higher} C-E={lower}").contains("E isn't higher than the Eb")
-  expect not report_of("pure C-Eb={lower} C-E={higher}").contains("Warning")
+  crossed = template.replace("<Eb>", higher).replace("<E>", lower)
+  in_order = template.replace("<Eb>", lower).replace("<E>", higher)
+  expect report_of(crossed).contains("E isn't higher than the Eb")
+  expect not report_of(in_order).contains("Warning")
 }
 
 test "a free note is shown from the lowest note that it's tied to" {
@@ -97,8 +110,9 @@ test "a free note is shown from the lowest note that it's tied to" {
 }
 
 test "each row is free or has a frequency, as in the model" (lines: [model.Line; 5], anchor: Note) {
-  expected = model.solve(model.items(lines)) else return
-  rows = report_of("{model.sheet_text(lines)}pitch {note_name(anchor)} 400").lines()
+  kept = model.without_clashes(lines)
+  expected = model.solve(model.items(kept)) else panic("the clashes were left out")
+  rows = report_of("{model.sheet_text(kept)}pitch {note_name(anchor)} 400").lines()
   for note in 0..12 {
     row = rows[3 + note]
     cells = row.words().list()
