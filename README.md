@@ -26,6 +26,8 @@ Put your wishes in a text file, or send them to standard input. This is quarter-
 - A note is a capital letter, with or without a `#` or a `b`. G# and Ab are the same key.
 - Fifths are pure at 3/2, fourths at 4/3, thirds at 5/4 and 6/5, and sixths at 5/3 and 8/5. For
   any other interval or ratio, write it, as in `C-D=9/8` or `C-Eb=7/6`.
+- A ratio has to be less than half a semitone (50 cents) from the equal-tempered step between its
+  keys. So a slip such as `C-E=6/5` is refused, and so is `C-E-G=6/5`.
 - A ratio at the end of a chain is for **every** step of it, so `C-D-E=9/8` is `C-D=9/8 D-E=9/8`.
   To give it to one step, write that step apart, as in `C-E E-G=6/5`.
 - A `#` at the start of a word begins a comment.

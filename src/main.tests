@@ -70,6 +70,24 @@ test "input that can't be used exits with 2" with scenarios {
   })
 }
 
+test "a ratio on the wrong keys is a mistake in the sheet" with scenarios {
+  with_tool(() => {
+    expect run_command("", input: "pure C-E=6/5\n") == refusal(
+      "line 1: in C-E=6/5, the ratio is half a semitone or more from the step up between those keys"
+    )
+  })
+}
+
+test "what follows from ratios that suit their keys may be any size" with scenarios {
+  with_tool(() => {
+    result = run_command("", input: "pure A-C=11/9 A-E=22/15 C#-E=11/9\npure A-Eb=11/8 A-G=7/4\n")
+    expect result.exit_code == 0
+    expect result.stdout.contains("\nC#    2 * 3^3 * 5^-1 * 11^-1  -31.77  264.00\n")
+    expect result.stdout.contains("\n\nWarning: C# isn't higher than the C to its left.\n\n")
+    expect result.stdout.contains("\nC     -80.54       -70.67      -111.73\n")
+  })
+}
+
 test "the help shows how to write wishes" with scenarios {
   with_tool(() => {
     expect run_command("--help").stdout.contains("equal C-G-D-A-E")

@@ -39,7 +39,7 @@ pub fn Problem.message(self) -> Text {
       + Int(u32.max_value()).with_commas()
     :needs_ratio(name) => "{name} has several pure ratios, so say which, as in C-D=9/8"
     :wrong_size(label) =>
-      "in {label}, the ratio is a semitone or more from the step up between " + "those keys"
+      "in {label}, the ratio is half a semitone or more from the step up between those keys"
     :nothing_pure => "pure needs at least one interval"
     :nothing_to_share => "equal needs at least two intervals to share the error"
     :bad_pitch => "pitch needs a note and a frequency from 20 to 20000 Hz, as in: pitch A 415"
@@ -143,10 +143,11 @@ fn parse_ratio(text: Str) -> (Term, Term)? {
 
 fn parse_term(digits: Str) -> Term? { Term.of(try digits.parse_digits(10)) }
 
-// Whether a ratio is less than an equal semitone from this many of them. One that isn't belongs to
-// other keys, or is upside down. Twelfth powers are compared, which keeps the test exact.
+// Whether a ratio is less than half an equal semitone from this many of them. One that isn't
+// belongs to other keys, or is upside down. In 24th powers, half a semitone is exactly a factor
+// of 2.
 fn is_near(numerator: Term, denominator: Term, semitones: Note) -> Bool {
-  ratio = big.Nat.from_u64(numerator).pow(12)
-  keys = big.Nat.from_u64(denominator).pow(12).shl(semitones)
+  ratio = big.Nat.from_u64(numerator).pow(24)
+  keys = big.Nat.from_u64(denominator).pow(24).shl(2 * semitones)
   ratio.compare(keys.shl(1)) < 0 and keys.compare(ratio.shl(1)) < 0
 }

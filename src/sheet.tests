@@ -159,14 +159,47 @@ test "a ratio has to suit its keys" {
   expect problem_in("pure {label}") == :wrong_size(label)
 }
 
-expect problem_in("pure C-G=19/12 C-G=17/12 C-G=4294967295/2863311530") is none
+test "a ratio that belongs to the next key is refused, on either kind of line" {
+  label = each("C-E=6/5", "C-Ab=3/2", "C-G=19/12", "C-G=17/12", "F-C=54/35", "D-A=16/11")
+  expect problem_in("pure {label}") == :wrong_size(label)
+  expect problem_in("equal E-B {label}") == :wrong_size(label)
+}
 
-// A tritone is the square root of 2, and these two fractions are within 1e-18 of it.
-test "a semitone from the keys is an exact limit" {
-  (below, above) = ("1855077841/1311738121", "768398401/543339720")
-  expect problem_in("pure C-G={below}") == :wrong_size("C-G={below}")
-  expect problem_in("pure C-F={above}") == :wrong_size("C-F={above}")
-  expect problem_in("pure C-G={above} C-F={below}") is none
+expect problem_in("pure C-G=37/24 C-G=67/46 C-G=4294967295/2863311530") is none
+
+test "a chain is refused at the first step that its ratio doesn't fit" {
+  expect problem_in("pure C-E-G=6/5") == :wrong_size("C-E=6/5")
+  expect problem_in("pure C-E-G=5/4") == :wrong_size("E-G=5/4")
+  expect problem_in("equal C-E-G#-B-D=5/4") == :wrong_size("G#-B=5/4")
+}
+
+// Each pair of fractions is within 1e-17 of the point halfway between two keys.
+test "half a semitone from the keys is an exact limit" {
+  (lower_key, below, above, upper_key) = each(
+    ("F#", "1988376089/1365968290", "3414242315/2345505341", "G"),
+    ("G", "1637755863/1061953292", "1885395899/1222527989", "G#"),
+  )
+
+  expect problem_in("pure C-{upper_key}={below}") == :wrong_size("C-{upper_key}={below}")
+  expect problem_in("pure C-{lower_key}={above}") == :wrong_size("C-{lower_key}={above}")
+  expect problem_in("pure C-{lower_key}={below} C-{upper_key}={above}") is none
+}
+
+type SmallTerm = Int where 1 <= it <= 50
+
+// No fraction of such small numbers is near enough to halfway for a float to misjudge it.
+test "a ratio is accepted on just the keys whose step is the nearest to it" (
+  from: Note,
+  denominator: SmallTerm,
+) {
+  for numerator in 1..=3 * denominator {
+    nearest = (12.0 * (F64(numerator) / F64(denominator)).log2()).round()
+    for semitones in 1..12 {
+      label = "{Interval.above(from, semitones)}={numerator}/{denominator}"
+      expected: Problem? = if F64(semitones) == nearest { none } else { :wrong_size(label) }
+      expect problem_in("pure {label}") == expected
+    }
+  }
 }
 
 expect parse("pitch A 20").reference.hertz == 20.0
@@ -180,7 +213,7 @@ test message_for {
   "pure G#-Ab"               => "G#-Ab names one key twice, and octaves are always pure"
   "pure C-G=3"               => "'3' isn't a ratio, such as 9/8, of whole numbers from 1 to 4,294,967,295"
   "pure D-E"                 => "D-E has several pure ratios, so say which, as in C-D=9/8"
-  "pure C-G=2/3"             => "in C-G=2/3, the ratio is a semitone or more from the step up between those keys"
+  "pure C-G=2/3"             => "in C-G=2/3, the ratio is half a semitone or more from the step up between those keys"
   "pure"                     => "pure needs at least one interval"
   "equal C-G"                => "equal needs at least two intervals to share the error"
   "pitch A"                  => "pitch needs a note and a frequency from 20 to 20000 Hz, as in: pitch A 415"
