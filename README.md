@@ -88,10 +88,14 @@ report is made from. What it means to grant a wish is set down in src/meaning.st
 - The amount by which it misses is how far its last wish is from being pure, or from its share of
   the error, whenever the others hold. That amount is never nothing.
 
-The proofs begin with the wishes that were read, and end with those ratios and lists. So these are
-only tested: reading the wishes, the usual ratios, which keys make a fifth or a third, the cents and
-frequencies, which of two ratios is larger, the names of the commas, the order of each list, putting
-each list in its place in the report, turning it into text, and exiting with the code that was chosen.
+One check on the sheet is proved too. A written ratio passes the half-semitone limit just if it's
+nearer to the step between its keys than to any other number of semitones.
+
+The other proofs begin with the wishes that were read, and end with those ratios and lists. So these
+are only tested: reading the wishes, holding each step of a chain to that limit, the usual ratios,
+which keys make a fifth or a third, the cents and frequencies, which of two ratios is larger, the
+names of the commas, the order of each list, putting each list in its place in the report, turning it
+into text, and exiting with the code that was chosen.
 
 The tests use historical tunings and ratios too close for floats to tell apart. They check that every
 wish is read from random sheets with comments and every kind of line end. They also read back the
