@@ -13,6 +13,8 @@ proof fn nearest_is_within_half(numerator: Int, denominator: Int, semitones: Not
   big.exponents_add(numerator, 12, 12)
   big.exponents_add(denominator, 12, 12)
   big.exponents_add(2, semitones, semitones)
+
+  // a/b is the 12th power of the ratio divided by the step between its keys.
   spec a = big.power(numerator, 12)
   spec b = big.power(denominator, 12) * big.power(2, semitones)
   prove ratio == a * a and keys == b * b
@@ -47,25 +49,20 @@ proof fn nearer_is_a_side(numerator: Int, denominator: Int, semitones: Note, oth
   claim is_nearer(numerator, denominator, semitones, other)
     == is_on_this_side(a, b, other - semitones)
 
+  // c/d is to the other number of semitones what a/b is to the keys' own.
   spec c = a * big.power(2, max(0 - other, 0))
   spec d = big.power(denominator, 12) * big.power(2, max(other, 0))
   spec factor = big.power(2, max(other - semitones, semitones - other))
-  prove is_nearer(numerator, denominator, semitones, other)
-    == (max(a, b) * min(c, d) < max(c, d) * min(a, b))
   if other > semitones {
     big.exponents_add(2, semitones, other - semitones)
-    big.power_of_two_is_monotonic(1, other - semitones)
-    prove a * d == b * c * factor
     halfway(a, b, c, d, factor)
   } else if other < semitones {
-    big.power_of_two_is_monotonic(1, semitones - other)
     if other >= 0 {
       big.exponents_add(2, other, semitones - other)
     } else {
       big.exponents_add(2, semitones, 0 - other)
     }
 
-    prove b * c == a * d * factor
     halfway(b, a, d, c, factor)
   }
 }
@@ -75,8 +72,6 @@ proof fn halfway(a: Int, b: Int, c: Int, d: Int, factor: Int) {
   require a > 0, b > 0, c > 0, d > 0, factor > 1, a * d == b * c * factor
   claim (max(a, b) * min(c, d) < max(c, d) * min(a, b)) == (a * a < b * b * factor)
 
-  prove a * d > b * c
-  prove (max(a, b) * min(c, d) < max(c, d) * min(a, b)) == (a * c < b * d)
   prove (a * c < b * d) == (a * a * c < a * b * d)
   prove a * b * d == b * b * factor * c
 }
