@@ -56,6 +56,22 @@ test "a sheet whose lines end in CR alone gets the same answer" with scenarios {
   })
 }
 
+test "a no-break space between two intervals is a space" with scenarios {
+  with_tool(() => {
+    result = run_command("", input: "pure C-G\u{a0}F-A\n")
+    expect result.exit_code == 0
+    expect result == run_command("", input: "pure C-G F-A\n")
+  })
+}
+
+test "two sheets that were saved by a word processor can be joined" with scenarios {
+  with_tool(() => {
+    first = "\u{feff}equal\u{a0}Eb-Bb-F-C-G-D-A-E-B-F#-C#-G#\u{a0}# meantone – as at St Mary’s\n"
+    second = "\u{feff}pure\u{2003}C-E\npitch\u{3000}A\u{202f}415\n"
+    expect run_command("", input: first + second) == run_command("meantone")
+  })
+}
+
 fn refusal(message: Str) -> CommandResult {
   CommandResult { exit_code: 2, stderr: "temper: {message}\n" }
 }
