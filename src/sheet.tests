@@ -33,8 +33,27 @@ table LineEnd         | characters: Str {
   paragraph_separator | "\u{2029}"
 }
 
-// A line as she types it. It may have wishes, a comment, both or neither.
-data Typed { wishes: model.Line?, comment: Text?, end: LineEnd }
+// Every space separator (Zs) that Unicode has, and the tab.
+const spaces = " \u{a0}\u{1680}\u{2000}\u{2001}\u{2002}\u{2003}\u{2004}\u{2005}\u{2006}\u{2007}"
+  + "\u{2008}\u{2009}\u{200a}\u{202f}\u{205f}\u{3000}\t"
+
+// Replaces each plain space with the next of `spaces`, beginning with the one at `first`.
+fn with_other_spaces(text: Str, first: u8) -> Text {
+  kinds = spaces.char_list()
+  var result = "", count = Int(first)
+  for char in text.chars {
+    result.push_char(if char == ' ' { kinds[count % kinds.size] } else { char })
+    if char == ' ' { count += 1 }
+  }
+
+  result
+}
+
+type MarkCount = Int where 0 <= it <= 2
+
+// A line as she types it, after any byte order marks. It may have wishes, a comment, both or
+// neither.
+data Typed { marks: MarkCount, wishes: model.Line?, comment: Text?, space: u8, end: LineEnd }
 
 fn Typed.text(self) -> Text {
   // The indent keeps one line's CR and the next one's LF from making a single CR LF.
@@ -47,10 +66,10 @@ fn Typed.text(self) -> Text {
     }
   }
 
-  text + @end.characters
+  "\u{feff}".repeat(@marks) + with_other_spaces(text, @space) + @end.characters
 }
 
-test "every wish is read, on its own line, whatever the comments and line ends" (
+test "every wish is read, on its own line, whatever the spaces, marks, comments and line ends" (
   lines: List<Typed>,
 ) {
   var expected = List<Text>()
@@ -224,6 +243,22 @@ test message_for {
 test "a pitch is one note and a frequency that can be heard" {
   rest = each("", "A", "A 440 Hz", "A x", "A 19.9", "A 20001", "A -440", "A nan", "A inf")
   expect problem_in("pitch {rest}") == :bad_pitch
+}
+
+fn outcome(text: Str) -> Text {
+  plan = parse(text) catch mistake { return "line {mistake.line}: {mistake.problem.message()}" }
+  "{plan.reference} {summary(text)}"
+}
+
+test "the kind of space changes neither what's read nor why it's refused" (
+  position: u8,
+  inserted: Char,
+  space: u8,
+) {
+  var chars = " pitch A  415 # low \npure C-E♭=7/6 \n \nequal C-G-D B-F# #\n".char_list()
+  chars.insert(Int(position) % chars.size, each(inserted, ' '))
+  text = chars.map(char => "{char}").join("")
+  expect outcome(with_other_spaces(text, space)) == outcome(text)
 }
 
 test "a damaged sheet is read or refused, without a panic" (position: u8, replacement: Char) {
