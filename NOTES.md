@@ -14,6 +14,7 @@ None.
    own wishes, can't hold, and has none in it that isn't to blame.
 6. A ratio that I write is accepted just if no other number of semitones is nearer to it than the
    one between its keys.
+7. The kind of space that I type never changes the answer.
 
 ## Other rules that a user would notice
 - Intervals that share the error get the same error in the same direction, and that may be wide, as
@@ -32,6 +33,8 @@ None.
   a pitch outside 20 to 20,000 Hz are refused. Only the first mistake in a sheet is reported.
 - A line, and any comment on it, ends at LF, CR LF, CR, a vertical tab, a form feed, U+0085, U+2028
   or U+2029. Each counts as one line where a line's number is shown.
+- A tab, and every character that Unicode classes as a space separator (Zs), counts as a plain
+  space, also before the `#` of a comment. Byte order marks at the very start of a line are ignored.
 - Wishes that repeat or follow from others are accepted.
 - If there are several circles, one is shown, of those that close earliest in the sheet. It needn't
   be the shortest.

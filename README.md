@@ -31,6 +31,8 @@ Put your wishes in a text file, or send them to standard input. This is quarter-
 - A ratio at the end of a chain is for **every** step of it, so `C-D-E=9/8` is `C-D=9/8 D-E=9/8`.
   To give it to one step, write that step apart, as in `C-E E-G=6/5`.
 - A `#` at the start of a word begins a comment.
+- You can paste wishes from a document, or join saved sheets. A no-break space, or any other kind,
+  is a plain space.
 
 ## What you get
 
@@ -98,8 +100,8 @@ names of the commas, the order of each list, putting each list in its place in t
 into text, and exiting with the code that was chosen.
 
 The tests use historical tunings and ratios too close for floats to tell apart. They check that every
-wish is read from random sheets with comments and every kind of line end. They also read back the
-report on random wishes, and compare it with a separate, plain solver.
+wish is read from random sheets with comments, byte order marks and every kind of space and line end.
+They also read back the report on random wishes, and compare it with a separate, plain solver.
 
 No proof says that the command finishes. That the solver's divisions come out whole, that its numbers
 don't overflow, and that a note with a frequency also has an exact form, is checked on every run. If

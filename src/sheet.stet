@@ -51,9 +51,9 @@ pub fn Problem.message(self) -> Text {
 
 pub fn parse(text: Str) -> Sheet {
   var reference: Reference? = none, all_wishes = List<Wish>()
-  for index, content in split_lines(text.trim_prefix("\u{feff}")) {
+  for index, content in split_lines(text) {
     line = index + 1
-    words = words_before_comment(content)
+    words = words_before_comment(without_byte_order_marks(content))
     [keyword, ..] = words else continue
     {
       if Kind.from_name(keyword) is some(kind) {
@@ -82,10 +82,16 @@ fn is_line_end(char: Char) -> Bool {
   char is '\r' | '\u{b}' | '\u{c}' | '\u{85}' | '\u{2028}' | '\u{2029}'
 }
 
+// A saved sheet may begin with a mark, so where sheets were joined, any line may.
+fn without_byte_order_marks(content: Str) -> Str {
+  (_, rest) = unicode.split_prefix_where(content, char => char == '\u{feff}')
+  rest
+}
+
 // A # inside a word is a sharp, so only one that begins a word starts a comment.
 fn words_before_comment(content: Str) -> List<Text> {
   var words = List<Text>()
-  for word in content.words() {
+  for word in unicode.words(content) {
     if word.starts_with("#") { break }
     words.push(word)
   }
