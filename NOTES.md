@@ -35,6 +35,9 @@ None.
   or U+2029. Each counts as one line where a line's number is shown.
 - A tab, and every character that Unicode classes as a space separator (Zs), counts as a plain
   space, also before the `#` of a comment. Byte order marks at the very start of a line are ignored.
+- If the words of a refused line, before its comment, hold any character but printable ASCII, ♯ and
+  ♭, the message ends by naming the first, in at least four capital hex digits. A comment may hold
+  anything.
 - Wishes that repeat or follow from others are accepted.
 - If there are several circles, one is shown, of those that close earliest in the sheet. It needn't
   be the shortest.

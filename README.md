@@ -32,7 +32,8 @@ Put your wishes in a text file, or send them to standard input. This is quarter-
   To give it to one step, write that step apart, as in `C-E E-G=6/5`.
 - A `#` at the start of a word begins a comment.
 - You can paste wishes from a document, or join saved sheets. A no-break space, or any other kind,
-  is a plain space.
+  is a plain space. Other look-alikes, such as an en dash for `-`, are refused, and the message ends
+  by naming the first, as in `(the line has U+2013)`.
 
 ## What you get
 

@@ -43,9 +43,7 @@ fn main() -> u8 {
   }
 
   text = bytes.utf8() else return complain(bad_input, "the wishes aren't UTF-8 text")
-  plan = sheet.parse(text) catch mistake {
-    return complain(bad_input, "line {mistake.line}: {mistake.problem.message()}")
-  }
+  plan = sheet.parse(text) catch mistake { return complain(bad_input, mistake.message()) }
 
   (exit_code, output) = answer(plan)
   io.with_stdout(print => print(output)) catch e {

@@ -86,6 +86,13 @@ test "input that can't be used exits with 2" with scenarios {
   })
 }
 
+test "a refusal names a character that may look like another" with scenarios {
+  with_tool(() => {
+    expect run_command("", input: "pure C-E\npure\u{a0}C–G # é\n")
+      == refusal("line 2: 'C–G' isn't an interval, such as C-G or C-D=9/8 (the line has U+2013)")
+  })
+}
+
 test "a ratio on the wrong keys is a mistake in the sheet" with scenarios {
   with_tool(() => {
     expect run_command("", input: "pure C-E=6/5\n") == refusal(

@@ -16,7 +16,17 @@ const concert_pitch = Reference { note: 9, hertz: 440.0 }
 
 pub data Sheet { reference: Reference, wishes: List<Wish> }
 
-pub data Mistake { line: Int, problem: Problem }
+pub data Mistake {
+  line: Int,
+  problem: Problem,
+  odd_char: Char?,  // one in the line's words that may be invisible, or look like another
+}
+
+pub fn Mistake.message(self) -> Text {
+  message = "line {@line}: {@problem.message()}"
+  char = @odd_char else return message
+  "{message} (the line has U+{Int(char).hex(4).upper_ascii()})"
+}
 
 pub type Problem =
   | unknown_word(Text)
@@ -31,7 +41,7 @@ pub type Problem =
   | bad_pitch
   | second_pitch
 
-pub fn Problem.message(self) -> Text {
+fn Problem.message(self) -> Text {
   match self {
     :unknown_word(word) => "a line begins with pure, equal or pitch, and not with '{word}'"
     :not_a_note(word) => "'{word}' isn't a note, such as C, F# or Bb"
@@ -65,7 +75,7 @@ pub fn parse(text: Str) -> Sheet {
         fail Problem.unknown_word(keyword)
       }
     } catch problem {
-      fail Mistake { line, problem }
+      fail Mistake { line, problem, odd_char: first_odd_char(words) }
     }
   }
 
@@ -97,6 +107,16 @@ fn words_before_comment(content: Str) -> List<Text> {
   }
 
   words
+}
+
+fn first_odd_char(words: [Text]) -> Char? {
+  for word in words {
+    for char in word.chars {
+      if char is not ' '..='~' | '♯' | '♭' { return char }
+    }
+  }
+
+  none
 }
 
 fn parse_reference(words: [Text]) -> Reference {

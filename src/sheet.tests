@@ -151,7 +151,12 @@ test "a written ratio covers its whole chain, and no other word" {
 expect parse("").reference == Reference { note: 9, hertz: 440.0 }
 expect parse("pitch C 261.5").reference == Reference { note: 0, hertz: 261.5 }
 
-expect parse("pure C-G\n\nwide C-E") fails Mistake { line: 3, problem: :unknown_word("wide") }
+expect parse("pure C-G\n\nwide C-E") fails Mistake {
+  line: 3,
+  problem: :unknown_word("wide"),
+  odd_char: none,
+}
+
 expect problem_in("pure C-H") == :not_a_note("H")
 expect problem_in("pure G#-Ab") == :same_key("G#-Ab")
 expect problem_in("pure # C-G") == :nothing_pure
@@ -246,8 +251,51 @@ test "a pitch is one note and a frequency that can be heard" {
 }
 
 fn outcome(text: Str) -> Text {
-  plan = parse(text) catch mistake { return "line {mistake.line}: {mistake.problem.message()}" }
+  plan = parse(text) catch mistake { return mistake.message() }
   "{plan.reference} {summary(text)}"
+}
+
+// Returns what a refusal says after the line's number and its problem.
+fn ending_for(text: Str) -> Text {
+  _ = parse(text) catch mistake {
+    return mistake.message().trim_prefix("line {mistake.line}: {mistake.problem.message()}")
+  }
+
+  "accepted"
+}
+
+test ending_for {
+  "pure C–G"                        => " (the line has U+2013)"
+  "pitch B♭ 466\u{200b}"            => " (the line has U+200B)"
+  "pure C-H é F–A"                  => " (the line has U+00E9)"
+  "pure C-G 🎵"                     => " (the line has U+1F3B5)"
+  "pitch A 440\npitch \u{410} 440"  => " (the line has U+0410)"
+  " \u{feff}pure C-G"               => " (the line has U+FEFF)"
+  "pure C-G\u{feff}pure C-E"        => " (the line has U+FEFF)"
+  "pure C-G\u{feff}"                => " (the line has U+FEFF)"
+  "pure C-G\u{200b}# low"           => " (the line has U+200B)"
+  "\u{feff}pure\tF♯-B♭\u{a0}C-H ~!" => ""
+  "pure C-H # é"                    => ""
+  "pure C-H\npure C–G"              => ""
+  "pure C-G # – \u{0}\u{feff}"      => "accepted"
+}
+
+// This range holds every space, and the characters that are most like one.
+test "only a space parts two words, and any other odd character is named" {
+  ends = LineEnd.all.map(end => end.characters).join("")
+  for code in 0..0x3100 {
+    char = Char.of(u32(code)) else panic("there's no surrogate this low")
+    if ends.contains("{char}") { continue }
+
+    expect ending_for("pure C-G{char}F-A")
+      == if spaces.contains("{char}") {
+        "accepted"
+      } else if 0x20 <= code < 0x7f or "♯♭".contains("{char}") {
+        ""
+      } else {
+        " (the line has U+{code.to_radix(16, 4).upper_ascii()})"
+      }
+  }
 }
 
 test "the kind of space changes neither what's read nor why it's refused" (
