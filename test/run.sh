@@ -32,4 +32,7 @@ expect_text err 'no such file or folder'
 if [ -e /dev/full ]; then
   expect_exit 3 sh -c '"$PROGRAM" meantone > /dev/full'
   expect_text err 'the output is incomplete'
+
+  expect_exit 3 sh -c '"$PROGRAM" --help > /dev/full'
+  expect_text err 'the output is incomplete'
 fi
