@@ -37,6 +37,10 @@ fn complain(exit_code: u8, message: Str) -> u8 {
 }
 
 fn main() -> u8 {
+  // Output that's lost exits with 3. Console doesn't tell of a loss, so nothing is printed by it.
+  claim if io.with_stdout failed _ { result == 3 }
+  claim Console.print never called, Console.line never called
+
   options = cli.read<Options>("temper") catch e { return cli.report(e) }
   bytes = io.reader_or_stdin(options.file?.path()).read_all() catch e {
     return complain(bad_input, "{e}")
