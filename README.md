@@ -54,7 +54,7 @@ If your wishes can't all hold, you get the circle of those that are to blame, an
 closing (try examples/impossible.txt).
 
 The exit code is 0 for a tuning, even with free notes, 1 for a circle, 2 for input that can't be
-read, and 3 if the output couldn't be written.
+read, and 3 if the output couldn't be written. A pipe that's closed early, as by `head`, gives 141.
 
 ## What's proved, and what's tested
 
@@ -91,14 +91,16 @@ report is made from. What it means to grant a wish is set down in src/meaning.st
 - The amount by which it misses is how far its last wish is from being pure, or from its share of
   the error, whenever the others hold. That amount is never nothing.
 
-One check on the sheet is proved too. A written ratio passes the half-semitone limit just if it's
-nearer to the step between its keys than to any other number of semitones.
+Two things outside the solver are proved too:
+- A written ratio passes the half-semitone limit just if it's nearer to the step between its keys
+  than to any other number of semitones.
+- If writing the report or the help fails, other than at a closed pipe, the exit code is 3.
 
 The other proofs begin with the wishes that were read, and end with those ratios and lists. So these
 are only tested: reading the wishes, holding each step of a chain to that limit, the usual ratios,
 which keys make a fifth or a third, the cents and frequencies, which of two ratios is larger, the
 names of the commas, the order of each list, putting each list in its place in the report, turning it
-into text, and exiting with the code that was chosen.
+into text, and exiting with any other code that was chosen.
 
 The tests use historical tunings and ratios too close for floats to tell apart. They check that every
 wish is read from random sheets with comments, byte order marks and every kind of space and line end.

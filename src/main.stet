@@ -36,12 +36,26 @@ fn complain(exit_code: u8, message: Str) -> u8 {
   io.report(exit_code, "temper: {system.unquoted_line(message)}")
 }
 
+// Prints the output, and returns the code to exit with.
+fn finish(exit_code: u8, output: Str) -> u8 {
+  io.with_stdout(print => print(output)) catch e {
+    return complain(lost_output, "the output is incomplete: {e}")
+  }
+
+  exit_code
+}
+
 fn main() -> u8 {
   // Output that's lost exits with 3. Console doesn't tell of a loss, so nothing is printed by it.
   claim if io.with_stdout failed _ { result == 3 }
   claim Console.print never called, Console.line never called
+  claim never uses Stdout except [io.with_stdout, Console.line]
 
-  options = cli.read<Options>("temper") catch e { return cli.report(e) }
+  options = cli.read<Options>("temper", prints_help: false) catch e {
+    if e.reason is not :help { return cli.report(e) }
+    return finish(0, e.help.map(line => "{line}\n").join(""))
+  }
+
   bytes = io.reader_or_stdin(options.file?.path()).read_all() catch e {
     return complain(bad_input, "{e}")
   }
@@ -50,9 +64,5 @@ fn main() -> u8 {
   plan = sheet.parse(text) catch mistake { return complain(bad_input, mistake.message()) }
 
   (exit_code, output) = answer(plan)
-  io.with_stdout(print => print(output)) catch e {
-    return complain(lost_output, "the output is incomplete: {e}")
-  }
-
-  exit_code
+  finish(exit_code, output)
 }

@@ -113,13 +113,25 @@ test "what follows from ratios that suit their keys may be any size" with scenar
 
 test "the help shows how to write wishes" with scenarios {
   with_tool(() => {
-    expect run_command("--help").stdout.contains("equal C-G-D-A-E")
+    result = run_command(each("--help", "-h"))
+    expect result.exit_code == 0 and result.stderr == ""
+    expect result.stdout == """
+      usage: temper [FILE]
+      Solves a twelve-note tuning from the wishes in FILE, or on standard input. For example:
+
+      pure C-E          # a pure major third, 5/4
+      pure C-Bb=7/4     # seconds, sevenths and tritones need a ratio
+      equal C-G-D-A-E   # four fifths that share the error equally
+      pitch A 415       # the note that's tuned first, by default A 440
+        -h, --help
+
+      """
   })
 }
 
 test "a reader that goes away ends the tool with 141" with scenarios {
   with_tool(() => {
-    process = start_command("meantone")
+    process = start_command(each("meantone", "--help"))
     process.close_output()
     expect process.wait_for_exit(1m) == 141
   })
