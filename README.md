@@ -31,9 +31,9 @@ Put your wishes in a text file, or send them to standard input. This is quarter-
 - A ratio at the end of a chain is for **every** step of it, so `C-D-E=9/8` is `C-D=9/8 D-E=9/8`.
   To give it to one step, write that step apart, as in `C-E E-G=6/5`.
 - A `#` at the start of a word begins a comment.
-- You can paste wishes from a document, or join saved sheets. A no-break space, or any other kind,
-  is a plain space. Other look-alikes, such as an en dash for `-`, are refused, and the message ends
-  by naming the first, as in `(the line has U+2013)`.
+- You can paste wishes from a document, or join saved sheets that each end their last line. No-break
+  spaces, thin spaces and their like count as plain ones. A zero-width space, or an en dash for `-`,
+  is refused, and the message ends by naming it, as in `(the line has U+2013)`.
 
 ## What you get
 
