@@ -10,11 +10,15 @@ None.
 3. An interval is called pure only if its exact exponents say so, however close it comes in cents.
 4. A note gets a pitch only if my wishes force that pitch. Otherwise it's reported as free, and a
    note that's reported as free really can move.
-5. My wishes are refused only if they really can't all hold. The circle that I'm shown is made of my
-   own wishes, can't hold, and has none in it that isn't to blame.
+5. My wishes are refused as a circle only if they really can't all hold. The circle that I'm shown is
+   made of my own wishes, can't hold, and has none in it that isn't to blame. A mistake in the sheet
+   is another matter, and is refused whether or not the wishes could hold.
 6. A ratio that I write is accepted just if no other number of semitones is nearer to it than the
    one between its keys.
 7. The kind of space that I type never changes the answer.
+8. Following the steps of the tuner's sheet gives the tuning in the report. Every note that isn't
+   free is set exactly once, before it's used, and no free note is ever set or used.
+9. A pair on the tuner's sheet is called pure just if it's exactly at the ratio shown.
 
 ## Other rules that a user would notice
 - Intervals that share the error get the same error in the same direction, and that may be wide, as
@@ -49,3 +53,11 @@ None.
   be worse.
 - An error below 0.01 cents is shown as `<0.01`, with no direction, and never as pure.
 - The report has one spelling for each key: C# Eb F# G# Bb. A circle is listed in her own spelling.
+- On the tuner's sheet, a wish whose n is above 10 is passed over, and a later wish on the same two
+  keys can still give the pair its ratio. That n is taken after turning over and reducing.
+- A beat rate that's halfway between two hundredths is rounded up, so 4.125 is shown as 4.13, and
+  12.005 is too fast. One of 0.007 is `under 0.01 beats`, and one of exactly 0.01 isn't. A rate that
+  falls short of such a boundary by less than a trillionth of the beating harmonic's frequency
+  counts as on it.
+- A step that's `under 0.01 beats` has no direction, so it doesn't say raise or lower.
+- A note that's set by frequency gets the very figure that the report shows for it.
