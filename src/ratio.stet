@@ -9,7 +9,7 @@ pub type Root = Int where it > 0
 
 pub data Fraction { numerator: Int, denominator: Root }
 
-fn lowest_terms(numerator: Int, denominator: Int) -> Fraction {
+pub fn lowest_terms(numerator: Int, denominator: Int) -> Fraction {
   common = numerator.gcd(denominator) * denominator.sign()
   Fraction { numerator: numerator / common, denominator: denominator / common }
 }

@@ -156,7 +156,7 @@ fn parse_chain(line: Int, kind: Kind, word: Str) -> List<Wish> {
     label = "{name}={numerator}/{denominator}"
     if not is_near(numerator, denominator, interval.semitones()) { fail Problem.wrong_size(label) }
     aim = Aim { interval, pure: Product.of(numerator, denominator) }
-    found.push(Wish { line, kind, aim, label })
+    found.push(Wish { line, kind, aim, ratio: (numerator, denominator), label })
   }
 
   found

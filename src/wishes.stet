@@ -1,6 +1,6 @@
 // What the musician asks for.
 import ./keyboard { Interval }
-import ./primes { Product }
+import ./primes { Product, Term }
 
 pub type Kind = pure | equal
 
@@ -13,7 +13,8 @@ pub data Wish {
   line: Int,
   kind: Kind,
   aim: Aim,
-  label: Text,  // the interval in her own spelling and its ratio, as in Ab-Eb=3/2
+  ratio: (Term, Term),  // the two numbers of the aim's pure ratio, as she wrote them
+  label: Text,          // the interval in her own spelling and its ratio, as in Ab-Eb=3/2
 }
 
 pub spec fn Wish.shares_error_with(self, other: Wish) -> Bool {
@@ -22,7 +23,7 @@ pub spec fn Wish.shares_error_with(self, other: Wish) -> Bool {
 
 // The pure ratio of an interval of this many semitones, if musicians agree on one. They don't for
 // seconds, sevenths or the tritone.
-pub table usual_ratio(semitones: keyboard.Note) -> (primes.Term, primes.Term)? {
+pub table usual_ratio(semitones: keyboard.Note) -> (Term, Term)? {
   3    => (6, 5)
   4    => (5, 4)
   5    => (4, 3)
