@@ -1,7 +1,11 @@
 // The pairs of notes whose beats a tuner can count.
 import ./keyboard { Interval, Note }
+import ./primes { Product }
 import ./ratio { lowest_terms }
-import ./wishes { Wish }
+import ./scale
+import ./sheet { Reference }
+import ./tuning { Tuning }
+import ./wishes { Aim, Wish }
 
 pub type Harmonic = u32 where 1 <= it <= 10  // higher ones can't be heard well
 
@@ -10,6 +14,65 @@ pub data Harmonics { numerator: Harmonic, denominator: Harmonic }
 
 pub Harmonics is Shown {
   fn text(self) -> Text { "{@numerator}/{@denominator}" }
+}
+
+// Beats in a hundred seconds. Any more than these are too fast to count.
+pub type Hundredths = Int where 1 <= it <= 1200
+
+pub type Beats =
+  | pure
+  | slight  // not pure, but under 0.01 a second
+  | counted(rate: Hundredths, is_wide: Bool)
+
+// Two notes that aren't free, taken in the order in which a tuner would set them. The ratio and the
+// beats are the same in both orders.
+pub data Pair { from: Note, to: Note, ratio: Harmonics, beats: Beats }
+
+// Returns every pair that a tuner can use, once in each order.
+pub fn usable(solved: Tuning, reference: Reference) -> List<Pair> {
+  var found = List<Pair>()
+  for left in 0..12 {
+    for right in left + 1..12 {
+      pair = pair_of(solved, reference, left, right) else continue
+      found.push(pair)
+      found.push(Pair { ..pair, from: right, to: left })
+    }
+  }
+
+  found
+}
+
+fn pair_of(solved: Tuning, reference: Reference, left: Note, right: Note) -> Pair? {
+  left_hertz = try scale.frequency(solved, reference, left)
+  right_hertz = try scale.frequency(solved, reference, right)
+  harmonics = try harmonics_of(left, right, solved.granted)
+  aim = Aim {
+    interval: Interval { from: left, to: right },
+    pure: Product.of(harmonics.numerator, harmonics.denominator),
+  }
+
+  beats: Beats = if solved.is_pure(aim) {
+    :pure
+  } else {
+    try count(F64(harmonics.numerator) * left_hertz, F64(harmonics.denominator) * right_hertz)
+  }
+
+  Pair { from: left, to: right, ratio: harmonics, beats }
+}
+
+// Frequencies are floats, which are off by less than this part of themselves.
+const float_error = 1e-12
+
+// Takes the frequencies of the left and the right note's harmonics, which aren't exactly the same.
+// Returns none if they beat too fast to count.
+fn count(left_hertz: F64, right_hertz: F64) -> Beats? {
+  // Just tunings often have a rate that's exactly on a boundary, such as 4.125. Without the margin,
+  // equal rates could be rounded apart.
+  rate = (right_hertz - left_hertz).abs() + float_error * left_hertz
+  if rate < 0.01 { return :slight }
+
+  hundredths = try (100.0 * rate).round().to_int()
+  :counted(try Hundredths.of(hundredths), right_hertz > left_hertz)
 }
 
 // Returns none if they're too high to hear.

@@ -42,3 +42,50 @@ test "the first wish that can be heard gives the ratio" {
   expect ratio_of("C", "E", "equal E-C D-A\npure C-E=9/7") == "5/4"
   expect ratio_of("C", "E", "equal C-E=81/64 D-A\npure C-E=9/7") == "9/7"
 }
+
+fn pairs_of(text: Str) -> List<Pair> {
+  plan = sheet.parse(text)
+  usable(tuning.solve(plan.wishes), plan.reference)
+}
+
+fn beats_of(from: Str, to: Str, text: Str) -> Beats? {
+  pairs_of(text).first_where(pair => pair.from == note(from) and pair.to == note(to))?.beats
+}
+
+test "a pair beats at the difference of its harmonics, in either order" {
+  meantone = "equal Eb-Bb-F-C-G-D-A-E-B-F#-C#-G#\npure C-E\npitch A 415"
+  expect beats_of("C", "G", meantone) == :counted(231, false)
+  expect beats_of("G", "C", meantone) == :counted(231, false)
+  expect beats_of("C", "F", meantone) == :counted(309, true)
+  expect beats_of("E", "C", meantone) == :pure
+  expect beats_of("Eb", "G#", meantone) is none
+}
+
+test "free notes make no pair, even if they're tied to each other" {
+  expect pairs_of("pure C-G D-A").map(pair => (pair.from, pair.to)) == [(2, 9), (9, 2)]
+}
+
+test "a pair is pure only at the ratio that it's counted against" {
+  expect beats_of("C", "E", "pure C-E=81/64\npitch C 128") == :counted(800, true)
+  expect beats_of("C", "E", "pure C-E=9/7\npitch C 128") == :pure
+
+  // This third misses 5/4 by six parts in 10^18, which no float can tell.
+  almost = "pure C-D=4000000010/3600000000 D-E=3599999991/3200000000\npitch C 256"
+  expect beats_of("C", "E", almost) == :slight
+}
+
+// A fifth above this C that beats at exactly so many millionths, wide if they're positive.
+fn fifth_beating(hertz: Int, millionths: Int) -> Beats? {
+  fifth = lowest_terms(3_000_000 * hertz + millionths, 2_000_000 * hertz)
+  beats_of("C", "G", "pure C-G={fifth}\npitch C {hertz}")
+}
+
+test "a rate on a boundary goes up, and one just short of it doesn't" {
+  (hertz, sign) = (each(220, 256, 263, 415, 440, 1000), each(1, -1))
+  expect fifth_beating(hertz, sign * 9_999) == :slight
+  expect fifth_beating(hertz, sign * 10_000) == :counted(1, sign > 0)
+  expect fifth_beating(hertz, sign * 4_124_999) == :counted(412, sign > 0)
+  expect fifth_beating(hertz, sign * 4_125_000) == :counted(413, sign > 0)
+  expect fifth_beating(hertz, sign * 12_004_999) == :counted(1200, sign > 0)
+  expect fifth_beating(hertz, sign * 12_005_000) is none
+}

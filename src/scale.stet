@@ -72,7 +72,7 @@ fn row_of(solved: Tuning, reference: Reference, note: Note) -> Row {
 }
 
 // Returns a note's approximate frequency in the octave from middle C upward.
-fn frequency(solved: Tuning, reference: Reference, note: Note) -> F64? {
+pub fn frequency(solved: Tuning, reference: Reference, note: Note) -> F64? {
   claim (result is not none) == is_tied(reference.note, note, solved)
 
   from_reference = try distance(solved, reference.note, note)
@@ -89,7 +89,7 @@ fn distance(solved: Tuning, from: Note, to: Note) -> Ratio? {
 }
 
 // Neither note can be moved without the other.
-spec fn is_tied(from: Note, to: Note, solved: Tuning) -> Bool {
+pub spec fn is_tied(from: Note, to: Note, solved: Tuning) -> Bool {
   not is_free(Interval { from, to }, solved.granted)
 }
 
