@@ -13,11 +13,9 @@ type Row =
   | free
 
 pub fn report(solved: Tuning, reference: Reference) -> Text {
-  var rows: List<List<Text>> = [["Note", "Exact form", "Cents", "Hz"]], free = List<Text>()
+  var rows: List<List<Text>> = [["Note", "Exact form", "Cents", "Hz"]]
   for note in 0..12 {
-    row = row_of(solved, reference, note)
-    rows.push([note_name(note)] + row.cells())
-    if row is not :fixed(_, _) { free.push(note_name(note)) }
+    rows.push([note_name(note)] + row_of(solved, reference, note).cells())
   }
 
   origin = origin_of(solved, reference)
@@ -25,7 +23,18 @@ pub fn report(solved: Tuning, reference: Reference) -> Text {
   var text =
     "{anchor} is {reference.hertz} Hz. Exact forms and cents are from {note_name(origin)}.\n\n"
   text += unicode.format_table(rows, [:left, :left, :right, :right])
+  text + remarks(solved, reference)
+}
+
+// The line of free notes and the warnings, if there are any, each after a blank line.
+pub fn remarks(solved: Tuning, reference: Reference) -> Text {
+  var free = List<Text>(), text = ""
+  for note in 0..12 {
+    if frequency(solved, reference, note) is none { free.push(note_name(note)) }
+  }
+
   if not free.is_empty() {
+    anchor = note_name(reference.note)
     text += "\nFree, since the wishes don't tie them to {anchor}: {free.join(" ")}\n"
   }
 
