@@ -5,6 +5,7 @@ shows where the leftover error must go.
 
     stet build -o tmp/temper
     tmp/temper examples/meantone.txt
+    tmp/temper --beats examples/werckmeister.txt
     echo 'pure C-E-G#-C' | tmp/temper
 
 ## Writing wishes
@@ -55,6 +56,33 @@ closing (try examples/impossible.txt).
 
 The exit code is 0 for a tuning, even with free notes, 1 for a circle, 2 for input that can't be
 read, and 3 if the output couldn't be written. A pipe that's closed early, as by `head`, gives 141.
+
+## The tuner's sheet
+
+With `--beats`, you get an order of work for tuning by ear, in place of the report:
+
+    Set A to 440.00 Hz
+    Set E from A, 4/3: pure
+    Set B from E, 3/2: pure
+    Set C from A, 5/3: lower to 2.98 beats (wide)
+      check with E, 5/4: 2.98 beats (wide)
+
+For each step, make the pair beatless, and then raise or lower the new note until it beats that many
+times a second. The checks are the other usable pairs between it and the notes that are already set.
+
+- All notes are in the octave from middle C, and a ratio n/d is for the right key over the left. So
+  a wish that goes up past B is turned over: G-D at 3/2 is the pair D and G at 4/3.
+- A pair's ratio comes from your first wish on its two keys whose n is then 10 at most, in lowest
+  terms. Otherwise it's the usual ratio, and a second, seventh or tritone isn't used.
+- The rate is d times the right note's frequency, less n times the left note's, and is `wide` if
+  that's positive. A pair that's all but pure is `under 0.01 beats`. One that would show as more
+  than 12.00 is too fast to count, and isn't used.
+- Each step takes a pure pair, or else the slowest as shown. Ties go to the smallest n, then to the
+  note that was set earliest, and then to the leftmost new note.
+- If no usable pair reaches any note that's left, the leftmost of them is set by frequency.
+- Free notes are left out. The report's line of free notes and its warnings follow the steps.
+
+Circles, mistakes and exit codes are the same as without `--beats`.
 
 ## What's proved, and what's tested
 

@@ -1,4 +1,5 @@
-// The command: reads a sheet of wishes, and prints the tuning that they ask for.
+// The command: reads a sheet of wishes, and prints the tuning that they ask for, or the steps that
+// set it.
 import cli
 import io
 import system
@@ -7,6 +8,7 @@ import ./intervals
 import ./meaning { is_impossible }
 import ./scale
 import ./sheet
+import ./steps
 import ./tuning
 
 // Solves a twelve-note tuning from the wishes in FILE, or on standard input. For example:
@@ -15,7 +17,10 @@ import ./tuning
 //     pure C-Bb=7/4     # seconds, sevenths and tritones need a ratio
 //     equal C-G-D-A-E   # four fifths that share the error equally
 //     pitch A 415       # the note that's tuned first, by default A 440
-data Options { file: cli.FileOrDash? }
+data Options {
+  file: cli.FileOrDash?,
+  beats: Bool,  // print the tuner's order of work, with beat rates, in place of the report
+}
 
 Options is cli.Cli { file as "FILE" }
 
@@ -23,12 +28,14 @@ const cannot_hold: u8 = 1
 const bad_input: u8 = 2
 const lost_output: u8 = 3
 
-fn answer(plan: sheet.Sheet) -> (u8, Text) {
+fn answer(plan: sheet.Sheet, is_for_tuner: Bool) -> (u8, Text) {
   claim result.0 == if is_impossible(plan.wishes) { 1 } else { 0 }
 
   if circle.find(plan.wishes) is some(found) { return (cannot_hold, found.report()) }
 
   solved = tuning.solve(plan.wishes) catch _ { panic("wishes with no circle can all hold") }
+  if is_for_tuner { return (0, steps.report(solved, plan.reference)) }
+
   (0, "{scale.report(solved, plan.reference)}\n{intervals.report(solved)}")
 }
 
@@ -63,6 +70,6 @@ fn main() -> u8 {
   text = bytes.utf8() else return complain(bad_input, "the wishes aren't UTF-8 text")
   plan = sheet.parse(text) catch mistake { return complain(bad_input, mistake.message()) }
 
-  (exit_code, output) = answer(plan)
+  (exit_code, output) = answer(plan, options.beats)
   finish(exit_code, output)
 }

@@ -111,18 +111,40 @@ test "what follows from ratios that suit their keys may be any size" with scenar
   })
 }
 
+test "--beats prints the tuner's sheet in place of the report" with scenarios {
+  with_tool(() => {
+    result = run_command("--beats meantone")
+    plan = sheet.parse(meantone)
+    expect result
+      == CommandResult { stdout: steps.report(tuning.solve(plan.wishes), plan.reference) }
+    expect result.stdout.contains("\n\nSet A to 415.00 Hz\nSet F from A, 5/4: pure\n")
+    expect run_command("meantone --beats") == result
+    expect run_command("--beats", input: meantone) == result
+  })
+}
+
+test "a circle or a mistake gets the same answer with --beats" with scenarios {
+  with_tool(() => {
+    (input, exit_code) = each(("pure F-C-G-D-A-E\npure C-E\n", 1), ("pure C-E=6/5\n", 2))
+    result = run_command("--beats", input: input)
+    expect result.exit_code == exit_code
+    expect result == run_command("", input: input)
+  })
+}
+
 test "the help shows how to write wishes" with scenarios {
   with_tool(() => {
     result = run_command(each("--help", "-h"))
     expect result.exit_code == 0 and result.stderr == ""
     expect result.stdout == """
-      usage: temper [FILE]
+      usage: temper [options] [FILE]
       Solves a twelve-note tuning from the wishes in FILE, or on standard input. For example:
 
       pure C-E          # a pure major third, 5/4
       pure C-Bb=7/4     # seconds, sevenths and tritones need a ratio
       equal C-G-D-A-E   # four fifths that share the error equally
       pitch A 415       # the note that's tuned first, by default A 440
+        --beats  print the tuner's order of work, with beat rates, in place of the report
         -h, --help
 
       """
@@ -131,7 +153,7 @@ test "the help shows how to write wishes" with scenarios {
 
 test "a reader that goes away ends the tool with 141" with scenarios {
   with_tool(() => {
-    process = start_command(each("meantone", "--help"))
+    process = start_command(each("meantone", "--beats meantone", "--help"))
     process.close_output()
     expect process.wait_for_exit(1m) == 141
   })

@@ -1,9 +1,57 @@
 // The tuner's order of work.
-import ./keyboard { Note }
+import ./keyboard { Note, note_name }
 import ./pairs { Beats, Pair }
+import ./scale
+import ./sheet { Reference }
+import ./tuning { Tuning }
 
 // Sets a note by a pair, or by its frequency if it has none. The pairs all lead to that note.
 data Step { note: Note, by_ear: Pair?, checks: List<Pair> }
+
+pub fn report(solved: Tuning, reference: Reference) -> Text {
+  var text = "Notes are in the octave from middle C. Beats are per second.\n\n"
+  for step in steps_for(solved, reference) {
+    name = note_name(step.note)
+    if step.by_ear is some(pair) {
+      text += "Set {name} from {note_name(pair.from)}, {pair.ratio}: {instruction(pair)}\n"
+    } else {
+      hertz = scale.frequency(solved, reference, step.note) else panic("no free note is set")
+      text += "Set {name} to {hertz.to_fixed(2)} Hz\n"
+    }
+
+    for check in step.checks {
+      text += "  check with {note_name(check.from)}, {check.ratio}: {describe(check.beats)}\n"
+    }
+  }
+
+  text + scale.remarks(solved, reference)
+}
+
+// The tuner starts with the pair beatless. Raising its right note widens it, as does lowering its
+// left one.
+fn instruction(pair: Pair) -> Text {
+  :counted(_, is_wide) = pair.beats else return describe(pair.beats)
+  move = if is_wide == (pair.to > pair.from) { "raise" } else { "lower" }
+  "{move} to {describe(pair.beats)}"
+}
+
+fn describe(beats: Beats) -> Text {
+  match beats {
+    :pure => "pure"
+    :slight => "under 0.01 beats"
+    :counted(rate, is_wide) =>
+      "{rate / 100}.{(rate % 100).zero_pad(2)} beats ({if is_wide { "wide" } else { "narrow" }})"
+  }
+}
+
+fn steps_for(solved: Tuning, reference: Reference) -> List<Step> {
+  var fixed = List<Note>()
+  for note in 0..12 {
+    if scale.frequency(solved, reference, note) is not none { fixed.push(note) }
+  }
+
+  order(reference.note, fixed, pairs.usable(solved, reference))
+}
 
 // Takes the notes that aren't free, from left to right, and their usable pairs.
 fn order(first: Note, notes: [Note], usable: [Pair]) -> List<Step> {

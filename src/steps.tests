@@ -1,5 +1,10 @@
 import ./pairs { Harmonic, Harmonics }
 
+fn report_of(text: Str) -> Text {
+  plan = sheet.parse(text)
+  report(tuning.solve(plan.wishes), plan.reference)
+}
+
 fn pair(from: Note, to: Note, beats: Beats, numerator: Harmonic = 3) -> Pair {
   Pair { from, to, ratio: Harmonics { numerator, denominator: 2 }, beats }
 }
@@ -34,4 +39,143 @@ test "a step's other pairs are its checks, in the order in which their notes wer
   to_last = [pair(1, 0, :counted(7, true)), pair(2, 0, :slight), pair(3, 0, :counted(9, true))]
   steps = order(3, [0, 1, 2, 3], [pair(3, 1, :pure), pair(1, 2, :pure)] + to_last)
   expect steps[3] == Step { note: 0, by_ear: to_last[1], checks: [to_last[2], to_last[0]] }
+}
+
+test "Werckmeister III is set by its pure pairs, and then by the slowest" {
+  expect report_of("equal C-G-D-A B-F#\npure A-E-B\npure F#-C#-G#-Eb-Bb-F-C") == """
+    Notes are in the octave from middle C. Beats are per second.
+
+    Set A to 440.00 Hz
+    Set E from A, 4/3: pure
+    Set B from E, 3/2: pure
+    Set C from A, 5/3: lower to 2.98 beats (wide)
+      check with E, 5/4: 2.98 beats (wide)
+    Set F from C, 4/3: pure
+      check with A, 5/4: 3.97 beats (wide)
+    Set Bb from F, 4/3: pure
+    Set Eb from Bb, 3/2: pure
+    Set G# from Eb, 4/3: pure
+    Set C# from G#, 3/2: pure
+    Set F# from C#, 4/3: pure
+      check with B, 4/3: 5.02 beats (wide)
+    Set G from C, 3/2: lower to 2.67 beats (narrow)
+      check with E, 6/5: 11.15 beats (narrow)
+      check with B, 5/4: 11.15 beats (wide)
+    Set D from A, 3/2: raise to 2.99 beats (narrow)
+      check with F, 6/5: 9.94 beats (narrow)
+      check with F#, 5/4: 8.33 beats (wide)
+      check with G, 4/3: 4.00 beats (wide)
+
+    """
+}
+
+test "meantone is set by its pure thirds and slowest fifths" {
+  expect report_of("equal Eb-Bb-F-C-G-D-A-E-B-F#-C#-G#\npure C-E\npitch A 415") == """
+    Notes are in the octave from middle C. Beats are per second.
+
+    Set A to 415.00 Hz
+    Set F from A, 5/4: pure
+    Set C# from A, 8/5: pure
+    Set G# from C#, 3/2: lower to 2.41 beats (narrow)
+    Set E from G#, 5/4: pure
+      check with A, 4/3: 3.86 beats (wide)
+      check with C#, 6/5: 4.83 beats (narrow)
+    Set C from E, 5/4: pure
+      check with A, 5/3: 3.86 beats (wide)
+      check with F, 4/3: 3.09 beats (wide)
+    Set G from C, 3/2: lower to 2.31 beats (narrow)
+      check with E, 6/5: 5.77 beats (narrow)
+    Set Eb from G, 5/4: pure
+      check with C, 6/5: 4.62 beats (narrow)
+    Set B from G, 5/4: pure
+      check with G#, 6/5: 7.22 beats (narrow)
+      check with E, 3/2: 2.89 beats (narrow)
+    Set D from A, 3/2: raise to 2.58 beats (narrow)
+      check with F, 6/5: 5.16 beats (narrow)
+      check with G, 4/3: 3.45 beats (wide)
+      check with B, 5/3: 4.32 beats (wide)
+    Set F# from D, 5/4: pure
+      check with A, 6/5: 6.45 beats (narrow)
+      check with C#, 4/3: 3.23 beats (wide)
+      check with B, 4/3: 4.32 beats (wide)
+    Set Bb from D, 8/5: pure
+      check with F, 4/3: 4.13 beats (wide)
+      check with G, 6/5: 6.91 beats (narrow)
+      check with Eb, 3/2: 2.76 beats (narrow)
+
+    """
+}
+
+test "a pair is counted against a wish that can be heard, or else the usual ratio" {
+  expect report_of("pure A-G=7/4 A-C=7/6 F-A=81/64\npure A-E F#-A=14/12 Eb-Bb") == """
+    Notes are in the octave from middle C. Beats are per second.
+
+    Set A to 440.00 Hz
+    Set E from A, 4/3: pure
+    Set F# from A, 7/6: pure
+    Set G from A, 8/7: pure
+    Set C from G, 3/2: pure
+    Set F to 347.65 Hz
+
+    Free, since the wishes don't tie them to A: C# D Eb G# Bb B
+
+    """
+}
+
+test "a note that's fixed only through a free one is set by frequency" {
+  expect report_of("equal A-E B-E\npure B-F#\npitch A 415") == """
+    Notes are in the octave from middle C. Beats are per second.
+
+    Set A to 415.00 Hz
+    Set F# to 350.16 Hz
+    Set B from F#, 4/3: pure
+
+    Free, since the wishes don't tie them to A: C C# D Eb E F G G# Bb
+
+    """
+}
+
+test "a pair that's all but pure has no direction, and isn't called pure" {
+  expect report_of("pure C-G=3000000001/2000000000 C-E\npitch C 256") == """
+    Notes are in the octave from middle C. Beats are per second.
+
+    Set C to 256.00 Hz
+    Set E from C, 5/4: pure
+    Set G from C, 3/2: under 0.01 beats
+      check with E, 6/5: under 0.01 beats
+
+    Free, since the wishes don't tie them to C: C# D Eb F F# G# A Bb B
+
+    """
+}
+
+test "12.00 beats can be counted, and 12.01 can't" {
+  expect report_of("pure E-A=440/327 D-A=132000/89201") == """
+    Notes are in the octave from middle C. Beats are per second.
+
+    Set A to 440.00 Hz
+    Set E from A, 4/3: lower to 12.00 beats (wide)
+    Set D to 297.34 Hz
+
+    Free, since the wishes don't tie them to A: C C# Eb F F# G G# Bb B
+
+    """
+}
+
+test "the free notes and the warnings follow the steps" {
+  expect report_of("pure A-C=11/9 A-E=22/15 C#-E=11/9\npure A-Eb=11/8 A-G=7/4") == """
+    Notes are in the octave from middle C. Beats are per second.
+
+    Set A to 440.00 Hz
+    Set G from A, 8/7: pure
+    Set E from G, 6/5: raise to 11.00 beats (narrow)
+    Set C to 268.89 Hz
+    Set C# to 264.00 Hz
+    Set Eb to 302.50 Hz
+
+    Free, since the wishes don't tie them to A: D F F# G# Bb B
+
+    Warning: C# isn't higher than the C to its left.
+
+    """
 }
