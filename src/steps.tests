@@ -1,4 +1,6 @@
+import ./model
 import ./pairs { Harmonic, Harmonics }
+import ./steps_model
 
 fn report_of(text: Str) -> Text {
   plan = sheet.parse(text)
@@ -178,4 +180,92 @@ test "the free notes and the warnings follow the steps" {
     Warning: C# isn't higher than the C to its left.
 
     """
+}
+
+// At the lowest pitch hardly any pair is too fast, and at the highest most are.
+table Pitch | hertz: F64 {
+  low       | 20.0
+  middle    | 256.0
+  concert   | 440.0
+  high      | 2000.0
+}
+
+test "the steps are those of the model" (lines: [model.Line; 12], anchor: Note, pitch: Pitch) {
+  kept = model.without_clashes(lines)
+  items = model.items(kept)
+  solved = model.solve(items) else panic("the clashes were left out")
+  text = report_of("{model.sheet_text(kept)}pitch {note_name(anchor)} {pitch.hertz}")
+  printed = text.split_text("\n\n")[1].lines().map(line => {
+    if line.ends_with(" Hz") { line.words().list()[..3].join(" ") } else { "{line}" }
+  })
+
+  expect printed == steps_model.lines(items, solved, anchor, pitch.hertz)
+}
+
+fn number(word: Str) -> F64 { word.to_float() else panic("'{word}' isn't a number") }
+
+fn key(word: Str) -> Note {
+  keyboard.parse_note(word.trim_suffix(",")) else panic("'{word}' isn't a note")
+}
+
+// Does as a sheet says, and returns each note's frequency, with how far off the sheet's rounding
+// could leave it.
+fn follow(text: Str) -> Map<Note, (F64, F64)> {
+  var organ = Map<Note, (F64, F64)>()
+  for line in text.lines() {
+    words = line.words().list()
+    if line.starts_with("  check") { expect organ.has(key(words[2])) }
+    if not line.starts_with("Set") { continue }
+
+    note = key(words[1])
+    expect not organ.has(note)
+    if words[2] == "to" {
+      organ[note] = (number(words[3]), 0.0051)
+      continue
+    }
+
+    from = key(words[3])
+    (hertz, slack) = organ.get(from) else panic("{line}: that note isn't set")
+    terms = words[4].trim_suffix(":").split('/').map(term => number(term))
+    (theirs, mine) = if from < note { (terms[0], terms[1]) } else { (terms[1], terms[0]) }
+    (beats, rounding) = match words[5] {
+      "pure" => (0.0, 0.0)
+      "under" => (0.0, 0.01)
+      "raise" => (number(words[7]), 0.0051)
+      "lower" => (-number(words[7]), 0.0051)
+      else => panic("{line}: that's no instruction")
+    }
+
+    organ[note] = ((theirs * hertz + beats) / mine, (theirs * slack + rounding) / mine)
+  }
+
+  organ
+}
+
+// Rule 8.
+test "following the steps gives the tuning in the report" (
+  lines: [model.Line; 10],
+  anchor: Note,
+  pitch: Pitch,
+) {
+  wishes = model.sheet_text(model.without_clashes(lines))
+  plan = sheet.parse("{wishes}pitch {note_name(anchor)} {pitch.hertz}")
+  solved = tuning.solve(plan.wishes)
+  text = report(solved, plan.reference)
+  organ = follow(text)
+  table_text = scale.report(solved, plan.reference)
+  for note in 0..12 {
+    cells = table_text.lines()[3 + note].words().list()
+    if organ.get(note) is some((hertz, slack)) {
+      shown = cells[cells.size - 1]
+      expect (hertz - number(shown)).abs() <= slack + 0.0051
+      if text.contains("Set {cells[0]} to") {
+        expect text.contains("Set {cells[0]} to {shown} Hz\n")
+      }
+    } else {
+      expect cells[1].starts_with("free")
+    }
+  }
+
+  expect text.split_text("\n\n")[2..] == table_text.split_text("\n\n")[2..]
 }
