@@ -119,6 +119,16 @@ report is made from. What it means to grant a wish is set down in src/meaning.st
 - The amount by which it misses is how far its last wish is from being pure, or from its share of
   the error, whenever the others hold. That amount is never nothing.
 
+**The tuner's sheet**
+- The steps begin with the note whose pitch is given. They set every note that isn't free exactly
+  once, and no free note.
+- A step and its checks compare its new note only with notes that earlier steps have set.
+- A pair in a step or a check is called pure just if it's exactly at its ratio in every tuning that
+  grants the wishes.
+- The rest is only tested: which ratio a pair gets, its rate, whether to raise or lower, which step
+  comes next, and that no check is left out. So it's tested, and not proved, that following the
+  steps gives the frequencies in the report.
+
 Two things outside the solver are proved too:
 - A written ratio passes the half-semitone limit just if it's nearer to the step between its keys
   than to any other number of semitones.
@@ -132,7 +142,9 @@ into text, and exiting with any other code that was chosen.
 
 The tests use historical tunings and ratios too close for floats to tell apart. They check that every
 wish is read from random sheets with comments, byte order marks and every kind of space and line end.
-They also read back the report on random wishes, and compare it with a separate, plain solver.
+They also read back the report on random wishes, and compare it with a separate, plain solver. The
+tuner's sheet is compared with a plain model too, and is followed step by step to the report's
+frequencies.
 
 No proof says that the command finishes. That the solver's divisions come out whole, that its numbers
 don't overflow, and that a note with a frequency also has an exact form, is checked on every run. If

@@ -1,8 +1,9 @@
 // The pairs of notes whose beats a tuner can count.
 import ./keyboard { Interval, Note }
+import ./meaning { is_pure }
 import ./primes { Product }
 import ./ratio { lowest_terms }
-import ./scale
+import ./scale { is_tied }
 import ./sheet { Reference }
 import ./tuning { Tuning }
 import ./wishes { Aim, Wish }
@@ -28,8 +29,19 @@ pub type Beats =
 // beats are the same in both orders.
 pub data Pair { from: Note, to: Note, ratio: Harmonics, beats: Beats }
 
+// Neither note is free, and (rule 9) the pair is pure just if it's exactly at its ratio.
+pub spec fn Pair.is_true_of(self, solved: Tuning, reference: Reference) -> Bool {
+  keys = Interval { from: min(@from, @to), to: max(@from, @to) }
+  aim = Aim { interval: keys, pure: Product.of(@ratio.numerator, @ratio.denominator) }
+  is_tied(reference.note, @from, solved)
+    and is_tied(reference.note, @to, solved)
+    and (@beats is :pure) == is_pure(aim, solved.granted)
+}
+
 // Returns every pair that a tuner can use, once in each order.
 pub fn usable(solved: Tuning, reference: Reference) -> List<Pair> {
+  claim every pair in result { pair.is_true_of(solved, reference) }
+
   var found = List<Pair>()
   for left in 0..12 {
     for right in left + 1..12 {
@@ -43,6 +55,11 @@ pub fn usable(solved: Tuning, reference: Reference) -> List<Pair> {
 }
 
 fn pair_of(solved: Tuning, reference: Reference, left: Note, right: Note) -> Pair? {
+  require left < right
+  claim if result is some(pair) {
+    pair.from == left and pair.to == right and pair.is_true_of(solved, reference)
+  }
+
   left_hertz = try scale.frequency(solved, reference, left)
   right_hertz = try scale.frequency(solved, reference, right)
   harmonics = try harmonics_of(left, right, solved.granted)

@@ -1,12 +1,14 @@
 // The tuner's order of work.
 import ./keyboard { Note, note_name }
 import ./pairs { Beats, Pair }
-import ./scale
+import ./scale { is_tied }
 import ./sheet { Reference }
 import ./tuning { Tuning }
 
 // Sets a note by a pair, or by its frequency if it has none. The pairs all lead to that note.
 data Step { note: Note, by_ear: Pair?, checks: List<Pair> }
+
+spec fn Step.listens_to(self, pair: Pair) -> Bool { @by_ear == pair or @checks.has(pair) }
 
 pub fn report(solved: Tuning, reference: Reference) -> Text {
   var text = "Notes are in the octave from middle C. Beats are per second.\n\n"
@@ -30,12 +32,16 @@ pub fn report(solved: Tuning, reference: Reference) -> Text {
 // The tuner starts with the pair beatless. Raising its right note widens it, as does lowering its
 // left one.
 fn instruction(pair: Pair) -> Text {
+  claim (result == "pure") == (pair.beats is :pure)
+
   :counted(_, is_wide) = pair.beats else return describe(pair.beats)
   move = if is_wide == (pair.to > pair.from) { "raise" } else { "lower" }
   "{move} to {describe(pair.beats)}"
 }
 
 fn describe(beats: Beats) -> Text {
+  claim (result == "pure") == (beats is :pure)
+
   match beats {
     :pure => "pure"
     :slight => "under 0.01 beats"
@@ -45,6 +51,19 @@ fn describe(beats: Beats) -> Text {
 }
 
 fn steps_for(solved: Tuning, reference: Reference) -> List<Step> {
+  // Rule 8: the notes that aren't free are set once each, beginning with the reference.
+  claim result.size > 0 and result[0].note == reference.note
+  claim every note in 0..12 {
+    result.count(step => step.note == note)
+      == if is_tied(reference.note, note, solved) { 1 } else { 0 }
+  }
+
+  // Rules 8 and 9: a step and its checks use only notes that are set, and tell the truth on purity.
+  claim is_workable(result)
+  claim every step in result, pair: Pair {
+    if step.listens_to(pair) { pair.is_true_of(solved, reference) }
+  }
+
   var fixed = List<Note>()
   for note in 0..12 {
     if scale.frequency(solved, reference, note) is not none { fixed.push(note) }
@@ -53,11 +72,44 @@ fn steps_for(solved: Tuning, reference: Reference) -> List<Step> {
   order(reference.note, fixed, pairs.usable(solved, reference))
 }
 
+// Each pair is between its step's note and one that an earlier step set.
+spec fn is_workable(steps: [Step]) -> Bool {
+  every at, step in steps {
+    every pair: Pair {
+      if step.listens_to(pair) {
+        pair.to == step.note and any earlier in 0..at { steps[earlier].note == pair.from }
+      }
+    }
+  }
+}
+
 // Takes the notes that aren't free, from left to right, and their usable pairs.
 fn order(first: Note, notes: [Note], usable: [Pair]) -> List<Step> {
+  proved require notes.has(first), every pair in usable { notes.has(pair.to) }
+  claim result.size > 0 and result[0].note == first
+  claim every note in 0..12 {
+    result.count(step => step.note == note) == if notes.has(note) { 1 } else { 0 }
+  }
+
+  claim is_workable(result)
+  claim every step in result, pair: Pair {
+    if step.listens_to(pair) { usable.has(pair) }
+  }
+
   var steps: List<Step> = [Step { note: first, by_ear: none, checks: [] }]
   var done: List<Note> = [first]
   while notes.first_where(note => not done.has(note)) is some(leftmost) {
+    invariant steps.size == done.size and steps.size > 0 and steps[0].note == first
+    invariant every at, note in done { steps[at].note == note and notes.has(note) }
+    invariant every note in 0..12 {
+      steps.count(step => step.note == note) == if done.has(note) { 1 } else { 0 }
+    }
+
+    invariant is_workable(steps)
+    invariant every step in steps, pair: Pair {
+      if step.listens_to(pair) { usable.has(pair) }
+    }
+
     step = next_step(done, leftmost, usable)
     done.push(step.note)
     steps.push(step)
@@ -68,6 +120,13 @@ fn order(first: Note, notes: [Note], usable: [Pair]) -> List<Step> {
 
 // `done` has the notes that are set, from the earliest on.
 fn next_step(done: [Note], leftmost: Note, usable: [Pair]) -> Step {
+  claim if result.by_ear is none { result.note == leftmost }
+  claim every pair: Pair {
+    if result.listens_to(pair) {
+      usable.has(pair) and done.has(pair.from) and pair.to == result.note and not done.has(pair.to)
+    }
+  }
+
   open = usable.filter(pair => done.has(pair.from) and not done.has(pair.to))
   best = open.min_by(pair => rank(pair, done))
     else return Step { note: leftmost, by_ear: none, checks: [] }
