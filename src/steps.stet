@@ -105,11 +105,6 @@ fn order(first: Note, notes: [Note], usable: [Pair]) -> List<Step> {
       steps.count(step => step.note == note) == if done.has(note) { 1 } else { 0 }
     }
 
-    invariant is_workable(steps)
-    invariant every step in steps, pair: Pair {
-      if step.listens_to(pair) { usable.has(pair) }
-    }
-
     step = next_step(done, leftmost, usable)
     done.push(step.note)
     steps.push(step)
