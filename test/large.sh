@@ -10,6 +10,10 @@ timeout 60 "$PROGRAM" sheet > out
 grep -qF '2^(7/12)' out
 test "$(grep -c 'each 1.96 cents narrow' out)" = 50000
 
+timeout 60 "$PROGRAM" --beats sheet > equal_steps
+test "$(grep -c '^Set' equal_steps)" = 12
+grep -qxF 'Set D from A, 3/2: raise to 0.99 beats (narrow)' equal_steps
+
 # The circle's first two members are at the top of the sheet, and the last is at the bottom.
 { echo 'pure C-E-G#'; repeat 100000 'equal D-A-F#'; echo 'pure G#-C'; } > sheet
 code=0
@@ -37,3 +41,7 @@ END
 timeout 60 "$PROGRAM" sheet > out
 grep -qF '2^(-4039/1697)' out
 test "$(tail -n 6 out | grep '^    ' | tr -d ' ' | tr '\n' ' ')" = 'F-C C-E E-G '
+
+# None of its ratios can be heard, so its tuner's sheet is that of equal temperament.
+timeout 60 "$PROGRAM" --beats sheet > out
+cmp out equal_steps
