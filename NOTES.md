@@ -1,7 +1,13 @@
 # Notes
 
 ## Open questions about the spec
-None.
+- **What should `--meter` show for free notes?** The ticket gives every key an offset, and doesn't
+  mention them. Rule 4 outranks it, so a free note's line says `free` in place of an offset.
+- **And if A itself is free?** That can happen when the `pitch` line names another note. There's then
+  nothing to calibrate to, so the first line says that the meter can't be set, and no key gets a
+  number: free notes, A among them, say `free`, and the others say `no offset`. The exit code is 0,
+  as for any tuning with free notes. The other choice is to calibrate to a stand-in for A, so that
+  the fixed notes could still be tuned.
 
 ## Rules that must always hold
 1. Every wish holds exactly in the tuning that I'm shown: pure intervals are pure, and those that
@@ -19,6 +25,8 @@ None.
 8. Following the steps of the tuner's sheet gives the tuning in the report. Every note that isn't
    free is set exactly once, before it's used, and no free note is ever set or used.
 9. A pair on the tuner's sheet is called pure just if it's exactly at the ratio shown.
+10. A meter that's set as shown gives the tuning in the report, to within the rounding.
+11. Changing only the frequency on my `pitch` line changes no offset for the meter.
 
 ## Other rules that a user would notice
 - Intervals that share the error get the same error in the same direction, and that may be wide, as
@@ -61,3 +69,7 @@ None.
   counts as on it.
 - A step that's `under 0.01 beats` has no direction, so it doesn't say raise or lower.
 - A note that's set by frequency gets the very figure that the report shows for it.
+- The meter's A is the figure in the report's table, to two decimals, even if the `pitch` line gives
+  it more.
+- `--meter` with `--beats` is refused before the sheet is read, so also if it has a circle or a
+  mistake.
