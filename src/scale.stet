@@ -89,7 +89,7 @@ pub fn frequency(solved: Tuning, reference: Reference, note: Note) -> F64? {
 }
 
 // Returns the ratio of one note's pitch to another's in the same octave, which may be below 1.
-fn distance(solved: Tuning, from: Note, to: Note) -> Ratio? {
+pub fn distance(solved: Tuning, from: Note, to: Note) -> Ratio? {
   claim (result is not none) == is_tied(from, to, solved)
   claim if result is some(ratio) { is_distance(ratio, from, to, solved.granted) }
 
