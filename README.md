@@ -6,6 +6,7 @@ shows where the leftover error must go.
     stet build -o tmp/temper
     tmp/temper examples/meantone.txt
     tmp/temper --beats examples/werckmeister.txt
+    tmp/temper --meter examples/werckmeister.txt
     echo 'pure C-E-G#-C' | tmp/temper
 
 ## Writing wishes
@@ -83,6 +84,28 @@ times a second. The checks are the other usable pairs between it and the notes t
 - Free notes are left out. The report's line of free notes and its warnings follow the steps.
 
 Circles, mistakes and exit codes are the same as without `--beats`.
+
+## Offsets for a meter
+
+With `--meter`, you get the settings for an electronic tuner, in place of the report. There's a line
+for each key from C to B:
+
+    Set the meter to A = 440.00 Hz. Offsets are in cents from equal temperament.
+
+    C   +11.73
+    C#   +1.96
+    D    +3.91
+
+- The meter is calibrated to A, whichever note your `pitch` line names, so A's own offset is zero.
+- An offset is how far a note is above (`+`) or below (`-`) the same key in equal temperament from
+  that A, in the octave from middle C. It stays with its own key, however large it is. One that
+  rounds to zero is `0.00`, with no sign.
+- A free note's line says `free`. If A is free, the first line says that the meter can't be set, and
+  the notes that are fixed say `no offset`. Add a wish that ties A to them.
+- The report's warnings about notes that meet or cross follow the offsets.
+
+Circles, mistakes and exit codes are the same as without `--meter`. Giving both `--meter` and
+`--beats` is refused, with exit code 2.
 
 ## What's proved, and what's tested
 

@@ -1,11 +1,12 @@
-// The command: reads a sheet of wishes, and prints the tuning that they ask for, or the steps that
-// set it.
+// The command: reads a sheet of wishes, and prints the tuning that they ask for, or how to set it
+// by ear or from a meter.
 import cli
 import io
 import system
 import ./circle
 import ./intervals
 import ./meaning { is_impossible }
+import ./meter
 import ./scale
 import ./sheet
 import ./steps
@@ -20,7 +21,8 @@ import ./tuning
 data Options {
   file: cli.FileOrDash?,
   beats: Bool,  // print the tuner's order of work, with beat rates, in place of the report
-}
+  meter: Bool,  // print the offsets for an electronic tuner, in place of the report
+} where not (beats and meter), "--meter and --beats can't be given together"
 
 Options is cli.Cli { file as "FILE" }
 
@@ -28,13 +30,14 @@ const cannot_hold: u8 = 1
 const bad_input: u8 = 2
 const lost_output: u8 = 3
 
-fn answer(plan: sheet.Sheet, is_for_tuner: Bool) -> (u8, Text) {
+fn answer(plan: sheet.Sheet, options: Options) -> (u8, Text) {
   claim result.0 == if is_impossible(plan.wishes) { 1 } else { 0 }
 
   if circle.find(plan.wishes) is some(found) { return (cannot_hold, found.report()) }
 
   solved = tuning.solve(plan.wishes) catch _ { panic("wishes with no circle can all hold") }
-  if is_for_tuner { return (0, steps.report(solved, plan.reference)) }
+  if options.beats { return (0, steps.report(solved, plan.reference)) }
+  if options.meter { return (0, meter.report(solved, plan.reference)) }
 
   (0, "{scale.report(solved, plan.reference)}\n{intervals.report(solved)}")
 }
@@ -70,6 +73,6 @@ fn main() -> u8 {
   text = bytes.utf8() else return complain(bad_input, "the wishes aren't UTF-8 text")
   plan = sheet.parse(text) catch mistake { return complain(bad_input, mistake.message()) }
 
-  (exit_code, output) = answer(plan, options.beats)
+  (exit_code, output) = answer(plan, options)
   finish(exit_code, output)
 }

@@ -123,10 +123,45 @@ test "--beats prints the tuner's sheet in place of the report" with scenarios {
   })
 }
 
-test "a circle or a mistake gets the same answer with --beats" with scenarios {
+test "--meter prints the offsets in place of the report" with scenarios {
   with_tool(() => {
-    (input, exit_code) = each(("pure F-C-G-D-A-E\npure C-E\n", 1), ("pure C-E=6/5\n", 2))
-    result = run_command("--beats", input: input)
+    result = run_command("--meter meantone")
+    plan = sheet.parse(meantone)
+    expect result
+      == CommandResult { stdout: meter.report(tuning.solve(plan.wishes), plan.reference) }
+    expect result.stdout.starts_with("Set the meter to A = 415.00 Hz. ")
+    expect run_command("meantone --meter") == result
+    expect run_command("--meter", input: meantone) == result
+  })
+}
+
+test "free notes aren't a failure with --meter, even if A is one" with scenarios {
+  with_tool(() => {
+    result = run_command("--meter", input: each("", "pitch C 256"))
+    expect result.exit_code == 0 and result.stderr == ""
+    expect result.stdout.ends_with(" free\n")
+  })
+}
+
+test "--meter and --beats are refused together, whatever the sheet says" with scenarios {
+  with_tool(() => {
+    input = each(meantone, "pure C-E-G#-C\n", "pure C-H\n")
+    result = run_command(each("--meter --beats", "--beats --meter"), input: input)
+    expect result.exit_code == 2 and result.stdout == ""
+    expect result.stderr.contains("--meter and --beats can't be given together")
+  })
+}
+
+test "a circle or a mistake gets the same answer with --beats or --meter" with scenarios {
+  with_tool(() => {
+    (input, exit_code) = each(
+      ("pure F-C-G-D-A-E\npure C-E\n", 1),
+      ("pure C-G-D-A-E\npure C-E\n", 1),
+      ("pure C-E=6/5\n", 2),
+      ("{meantone}pure C-H\n", 2),
+    )
+
+    result = run_command(each("--beats", "--meter"), input: input)
     expect result.exit_code == exit_code
     expect result == run_command("", input: input)
   })
@@ -145,6 +180,7 @@ test "the help shows how to write wishes" with scenarios {
       equal C-G-D-A-E   # four fifths that share the error equally
       pitch A 415       # the note that's tuned first, by default A 440
         --beats  print the tuner's order of work, with beat rates, in place of the report
+        --meter  print the offsets for an electronic tuner, in place of the report
         -h, --help
 
       """
@@ -153,7 +189,7 @@ test "the help shows how to write wishes" with scenarios {
 
 test "a reader that goes away ends the tool with 141" with scenarios {
   with_tool(() => {
-    process = start_command(each("meantone", "--beats meantone", "--help"))
+    process = start_command(each("meantone", "--beats meantone", "--meter meantone", "--help"))
     process.close_output()
     expect process.wait_for_exit(1m) == 141
   })

@@ -1,8 +1,10 @@
 // The settings for an electronic tuner.
-import ./keyboard { Note }
+import unicode
+import ./keyboard { Note, note_name }
 import ./primes { Product, combine }
 import ./ratio { Ratio }
 import ./scale
+import ./sheet { Reference }
 import ./tuning { Tuning }
 
 const key_of_a: Note = 9  // A meter is always calibrated to A.
@@ -12,6 +14,37 @@ type Row =
   | offset(Ratio)  // its pitch, divided by that of its key in equal temperament from A
   | no_offset      // it's fixed, but A is free
   | free
+
+pub fn report(solved: Tuning, reference: Reference) -> Text {
+  var rows = List<List<Text>>()
+  for note in 0..12 {
+    rows.push([note_name(note), row_of(solved, reference.note, note).cell()])
+  }
+
+  list = unicode.format_table(rows, [:left, :right])
+  "{heading(solved, reference)}\n\n{list}{scale.order_warnings(solved)}"
+}
+
+fn heading(solved: Tuning, reference: Reference) -> Text {
+  if scale.frequency(solved, reference, key_of_a) is some(hertz) {
+    "Set the meter to A = {hertz.to_fixed(2)} Hz. Offsets are in cents from equal temperament."
+  } else {
+    "The meter can't be set. A is free, since the wishes don't tie it to {note_name(reference.note)}."
+  }
+}
+
+fn Row.cell(self) -> Text {
+  match self {
+    :offset(ratio) => with_sign(ratio.cents())
+    :no_offset => "no offset"
+    :free => "free"
+  }
+}
+
+fn with_sign(cents: F64) -> Text {
+  size = cents.abs().to_fixed(2)
+  if size == "0.00" { size } else if cents > 0.0 { "+{size}" } else { "-{size}" }
+}
 
 // `anchor` is the note whose pitch is given. Rule 11: the offsets never see its frequency.
 fn row_of(solved: Tuning, anchor: Note, note: Note) -> Row {

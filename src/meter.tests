@@ -32,3 +32,165 @@ test "a free note has no offset, even at a fixed distance from a free A" {
 test "if A is free, a fixed note has no offset, but isn't called free" {
   expect exact_row("pure A-E C-G\npitch C 256", each("C", "G")) == "no offset"
 }
+
+fn report_of(text: Str) -> Text {
+  plan = sheet.parse(text)
+  report(tuning.solve(plan.wishes), plan.reference)
+}
+
+test "Werckmeister III" {
+  expect report_of("equal C-G-D-A B-F#\npure A-E-B F#-C#-G#-Eb-Bb-F-C") == """
+    Set the meter to A = 440.00 Hz. Offsets are in cents from equal temperament.
+
+    C   +11.73
+    C#   +1.96
+    D    +3.91
+    Eb   +5.87
+    E    +1.96
+    F    +9.78
+    F#    0.00
+    G    +7.82
+    G#   +3.91
+    A     0.00
+    Bb   +7.82
+    B    +3.91
+
+    """
+}
+
+test "meantone at A 415" {
+  expect report_of("equal Eb-Bb-F-C-G-D-A-E-B-F#-C#-G#\npure C-E\npitch A 415") == """
+    Set the meter to A = 415.00 Hz. Offsets are in cents from equal temperament.
+
+    C   +10.26
+    C#  -13.69
+    D    +3.42
+    Eb  +20.53
+    E    -3.42
+    F   +13.69
+    F#  -10.26
+    G    +6.84
+    G#  -17.11
+    A     0.00
+    Bb  +17.11
+    B    -6.84
+
+    """
+}
+
+test "equal temperament from C has no signs, and narrower lines" {
+  expect report_of("equal C-G-D-A-E-B-F#-C#-G#-D#-A#-F-C\npitch C 261.63") == """
+    Set the meter to A = 440.01 Hz. Offsets are in cents from equal temperament.
+
+    C   0.00
+    C#  0.00
+    D   0.00
+    Eb  0.00
+    E   0.00
+    F   0.00
+    F#  0.00
+    G   0.00
+    G#  0.00
+    A   0.00
+    Bb  0.00
+    B   0.00
+
+    """
+}
+
+test "Vallotti from C is measured from A" {
+  expect report_of("equal F-C-G-D-A-E-B\npure B-F#-C#-G#-Eb-Bb-F\npitch C 256") == """
+    Set the meter to A = 429.08 Hz. Offsets are in cents from equal temperament.
+
+    C   +5.87
+    C#   0.00
+    D   +1.96
+    Eb  +3.91
+    E   -1.96
+    F   +7.82
+    F#  -1.96
+    G   +3.91
+    G#  +1.96
+    A    0.00
+    Bb  +5.87
+    B   -3.91
+
+    """
+}
+
+test "a large offset stays with its key, and the warnings follow" {
+  expect report_of("pure Eb-Bb-F-C-G-D-A-E-B-F#-C#-G#=40/27") == """
+    Set the meter to A = 440.00 Hz. Offsets are in cents from equal temperament.
+
+    C    +58.65
+    C#   -78.21
+    D    +19.55
+    Eb  +117.31
+    E    -19.55
+    F    +78.21
+    F#   -58.65
+    G    +39.10
+    G#   -97.76
+    A      0.00
+    Bb   +97.76
+    B    -39.10
+
+    Warning: C# isn't higher than the C to its left.
+    Warning: E isn't higher than the Eb to its left.
+    Warning: F# isn't higher than the F to its left.
+    Warning: G# isn't higher than the G to its left.
+    Warning: B isn't higher than the Bb to its left.
+
+    """
+}
+
+test "free notes are marked, and get no number" {
+  expect report_of("pure F-A-E C-G") == """
+    Set the meter to A = 440.00 Hz. Offsets are in cents from equal temperament.
+
+    C     free
+    C#    free
+    D     free
+    Eb    free
+    E    +1.96
+    F   +13.69
+    F#    free
+    G     free
+    G#    free
+    A     0.00
+    Bb    free
+    B     free
+
+    """
+}
+
+test "if A is free, the meter can't be set, and the warnings still follow" {
+  expect report_of("pure B-D-F=7/6 F-C=22/15 A-E\npitch C 256") == """
+    The meter can't be set. A is free, since the wishes don't tie it to C.
+
+    C   no offset
+    C#       free
+    D   no offset
+    Eb       free
+    E        free
+    F   no offset
+    F#       free
+    G        free
+    G#       free
+    A        free
+    Bb       free
+    B   no offset
+
+    Warning: C isn't higher than the B to its left.
+
+    """
+}
+
+test "an offset has a sign just if it doesn't round to zero" {
+  expect [0.0, -0.0, 0.0049, -0.0049].all(cents => with_sign(cents) == "0.00")
+  expect with_sign(0.0051) == "+0.01" and with_sign(-0.0051) == "-0.01"
+
+  // This fifth is about 0.002 cents narrower than an equal one, so D is sharp and E is flat.
+  text = report_of("pure D-A-E=442/295")
+  expect text.contains("\nD   0.00\n") and text.contains("\nE   0.00\n")
+}

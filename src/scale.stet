@@ -103,7 +103,7 @@ pub spec fn is_tied(from: Note, to: Note, solved: Tuning) -> Bool {
 }
 
 // Wishes that can all hold may still push a note as far as its neighbor, or past it.
-fn order_warnings(solved: Tuning) -> Text {
+pub fn order_warnings(solved: Tuning) -> Text {
   var text = ""
   for note in 0..12 {
     (neighbor, size) = next_tied(solved, note) else continue

@@ -36,6 +36,9 @@ if [ -e /dev/full ]; then
   expect_exit 3 sh -c '"$PROGRAM" --beats meantone > /dev/full'
   expect_text err 'the output is incomplete'
 
+  expect_exit 3 sh -c '"$PROGRAM" --meter meantone > /dev/full'
+  expect_text err 'the output is incomplete'
+
   expect_exit 3 sh -c '"$PROGRAM" --help > /dev/full'
   expect_text err 'the output is incomplete'
 fi
