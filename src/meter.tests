@@ -1,3 +1,4 @@
+import ./model
 import ./sheet
 
 // A note's row, with an offset in its exact form.
@@ -193,4 +194,68 @@ test "an offset has a sign just if it doesn't round to zero" {
   // This fifth is about 0.002 cents narrower than an equal one, so D is sharp and E is flat.
   text = report_of("pure D-A-E=442/295")
   expect text.contains("\nD   0.00\n") and text.contains("\nE   0.00\n")
+}
+
+fn number(word: Str) -> F64 { word.to_float() else panic("'{word}' isn't a number") }
+
+// What the list shows after each note's name, from C to B.
+fn cells_of(text: Str) -> List<Text> { text.lines()[2..14].map(line => "{line[2..].trim()}") }
+
+// Pure fifths come last, and fix some or all of the notes that the lines leave free.
+fn with_fifths(lines: [model.Line], count: Int) -> List<model.Line> {
+  fifths = List.filled_by(count, at => model.Line.pure(model.Named { from: at, step: :fifth }))
+  model.without_clashes(lines + fifths)
+}
+
+test "each line is as in the model" (lines: [model.Line; 6], anchor: Note, fifths: model.Key) {
+  kept = with_fifths(lines, fifths + 1)
+  expected = model.solve(model.items(kept)) else panic("the clashes were left out")
+  text = report_of("{model.sheet_text(kept)}pitch {note_name(anchor)} 400")
+  expect text.starts_with("The meter can't be set.") == (expected.cents(anchor, 9) is none)
+
+  for note, cell in cells_of(text) {
+    if expected.cents(anchor, note) is none {
+      expect cell == "free"
+    } else if expected.cents(9, note) is some(up_from_a) {
+      offset = up_from_a - 100.0 * F64((note + 3) % 12)
+      expect (number(cell) - offset).abs() < 0.0051
+    } else {
+      expect cell == "no offset"
+    }
+  }
+}
+
+// Rule 10.
+test "a meter that's set as shown gives the tuning in the report" (
+  lines: [model.Line; 6],
+  anchor: Note,
+  hertz: sheet.Hertz,
+) {
+  wishes = model.sheet_text(with_fifths(lines, 12))
+  plan = sheet.parse("{wishes}pitch {note_name(anchor)} {hertz}")
+  solved = tuning.solve(plan.wishes)
+  text = report(solved, plan.reference)
+  table_text = scale.report(solved, plan.reference)
+  shown = table_text.lines()[3..15].map(row => "{row.cut_last(' ').1 else ""}")
+  expect text.starts_with("Set the meter to A = {shown[9]} Hz.")
+  expect text.split_text("\n\n")[2..] == table_text.split_text("\n\n")[2..]
+
+  for note, cell in cells_of(text) {
+    // A's frequency, the offset and the report's figure may each be off by half a hundredth.
+    cents = 100.0 * F64(note - 9) + number(cell)
+    lowest = (number(shown[9]) - 0.0051) * F64(2).pow((cents - 0.0051) / 1200.0)
+    highest = (number(shown[9]) + 0.0051) * F64(2).pow((cents + 0.0051) / 1200.0)
+    expect lowest - 0.0051 <= number(shown[note]) <= highest + 0.0051
+  }
+}
+
+// Rule 11.
+test "the frequency on the pitch line changes only the first line" (
+  lines: [model.Line; 6],
+  anchor: Note,
+  fifths: model.Key,
+  hertz: sheet.Hertz,
+) {
+  start = "{model.sheet_text(with_fifths(lines, fifths + 1))}pitch {note_name(anchor)}"
+  expect report_of("{start} {hertz}").lines()[1..] == report_of("{start} 440").lines()[1..]
 }
