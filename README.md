@@ -152,6 +152,14 @@ report is made from. What it means to grant a wish is set down in src/meaning.st
   comes next, and that no check is left out. So it's tested, and not proved, that following the
   steps gives the frequencies in the report.
 
+**The meter**
+- A note gets an offset just if neither it nor A is free, and it's marked free just if it is.
+- Before it's turned into cents, a note's offset is exactly what takes its key, in equal temperament
+  from A, to its pitch in every tuning that grants the wishes. A's own offset is exactly nothing.
+- The rest is only tested: A's frequency, the cents, their signs and rounding, and which line each is
+  put on. So it's tested, and not proved, that a meter that's set as shown gives the frequencies in
+  the report, and that the frequency on the `pitch` line changes no offset.
+
 Two things outside the solver are proved too:
 - A written ratio passes the half-semitone limit just if it's nearer to the step between its keys
   than to any other number of semitones.
@@ -167,6 +175,7 @@ The tests use historical tunings and ratios too close for floats to tell apart. 
 wish is read from random sheets with comments, byte order marks and every kind of space and line end.
 They also read back the report on random wishes, and compare it with a separate, plain solver. The
 tuner's sheet is compared with a plain model too, and is followed step by step to the report's
+frequencies. The meter's offsets are compared with the plain solver, and turned back into those
 frequencies.
 
 No proof says that the command finishes. That the solver's divisions come out whole, that its numbers

@@ -1,11 +1,13 @@
 // The settings for an electronic tuner.
 import unicode
 import ./keyboard { Note, note_name }
+import ./meaning { Candidate }
 import ./primes { Product, combine }
 import ./ratio { Ratio }
-import ./scale
+import ./scale { is_tied }
 import ./sheet { Reference }
 import ./tuning { Tuning }
+import ./wishes { Wish }
 
 const key_of_a: Note = 9  // A meter is always calibrated to A.
 
@@ -48,10 +50,31 @@ fn with_sign(cents: F64) -> Text {
 
 // `anchor` is the note whose pitch is given. Rule 11: the offsets never see its frequency.
 fn row_of(solved: Tuning, anchor: Note, note: Note) -> Row {
+  // Rule 4: there's an offset just if the wishes fix both the note and A.
+  claim (result is :free) == not is_tied(anchor, note, solved)
+  claim (result is :offset(_)) == (is_tied(anchor, note, solved) and is_tied(anchor, 9, solved))
+
+  // Rule 10, before any rounding.
+  claim if result is :offset(ratio) { gives_pitch(ratio, note, solved.granted) }
+  claim if note == 9 and result is :offset(ratio) { ratio.is_one() }
+
   if scale.distance(solved, anchor, note) is none { return :free }
 
   from_a = scale.distance(solved, key_of_a, note) else return :no_offset
   :offset(from_a.times(equal_semitones(key_of_a - note)))
+}
+
+// In every tuning that grants the wishes, a note's pitch is A's, moved to its key by twelfths of an
+// octave, and then by this offset. The exponents are given times twelve, and times both roots.
+spec fn gives_pitch(offset: Ratio, note: Note, list: [Wish]) -> Bool {
+  every tuning: Candidate {
+    if tuning.grants(list) {
+      equal_steps = if tuning.prime == 2 { (note - 9) * tuning.root } else { 0 }
+      12 * offset.root * tuning.powers[note]
+        == offset.root * (12 * tuning.powers[9] + equal_steps)
+          + 12 * tuning.root * offset.product.power(tuning.prime)
+    }
+  }
 }
 
 fn equal_semitones(count: Int) -> Ratio {

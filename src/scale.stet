@@ -92,7 +92,9 @@ pub fn frequency(solved: Tuning, reference: Reference, note: Note) -> F64? {
 pub fn distance(solved: Tuning, from: Note, to: Note) -> Ratio? {
   claim (result is not none) == is_tied(from, to, solved)
   claim if result is some(ratio) { is_distance(ratio, from, to, solved.granted) }
+  claim if from == to { result is some(ratio) and ratio.is_one() }
 
+  proof tuning.is_possible(solved)
   size = try solved.size(Interval { from: min(from, to), to: max(from, to) })
   if from <= to { size } else { size.inverse() }
 }
