@@ -14,6 +14,9 @@ timeout 60 "$PROGRAM" --beats sheet > equal_steps
 test "$(grep -c '^Set' equal_steps)" = 12
 grep -qxF 'Set D from A, 3/2: raise to 0.99 beats (narrow)' equal_steps
 
+timeout 60 "$PROGRAM" --meter sheet > equal_offsets
+test "$(grep -c '^[A-G][#b ]  0\.00$' equal_offsets)" = 12
+
 # The circle's first two members are at the top of the sheet, and the last is at the bottom.
 { echo 'pure C-E-G#'; repeat 100000 'equal D-A-F#'; echo 'pure G#-C'; } > sheet
 code=0
@@ -45,3 +48,7 @@ test "$(tail -n 6 out | grep '^    ' | tr -d ' ' | tr '\n' ' ')" = 'F-C C-E E-G 
 # None of its ratios can be heard, so its tuner's sheet is that of equal temperament.
 timeout 60 "$PROGRAM" --beats sheet > out
 cmp out equal_steps
+
+# Its offsets aren't exactly zero, but they're too small to get a sign.
+timeout 60 "$PROGRAM" --meter sheet > out
+cmp out equal_offsets
