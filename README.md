@@ -109,29 +109,30 @@ Circles, mistakes and exit codes are the same as without `--meter`. Giving both 
 
 ## What's proved, and what's tested
 
-These are proved for any list of wishes, about the exact ratios that the solver returns and the
-report is made from. What it means to grant a wish is set down in src/meaning.stet.
+The rules below are proved for any list of wishes. They're about the exact ratios and lists that the
+command works out, and not about reading your sheet or printing the answer, unless they say so. A
+tuning *grants* your wishes if they all hold in it, as src/meaning.stet sets down.
 
 **The tuning**
 - Pure wishes have no error, and those that share the error have exactly the same one, unless it's
   free for all of them.
 - An interval and its inversion make exactly an octave. If all twelve fifths are fixed, their ratios
   make exactly seven octaves.
-- An interval gets a ratio only if it has that ratio in every tuning that grants the wishes. An
-  interval is free, or a note has no frequency, just if it can be moved without breaking a wish.
-- A note's exact form is its distance, in every such tuning, from the note that the table is
-  measured from. A free note that's tied to lower ones gets its distance from the lowest of them.
+- An interval gets a ratio only if it has that ratio in every tuning that grants the wishes.
+- An interval or a note is free just if it can be moved without breaking a wish.
+- A note's exact form is the distance that the wishes force between it and the note that the table
+  is measured from. A free note that's tied to lower ones gets its distance from the lowest of them.
 
 **The errors**
 - The numbers of a ratio are split into real primes, which multiply back to them.
-- An interval is called pure, in the table or in the list of fifths, just if its exponents are those
-  of the usual ratio in every such tuning.
+- An interval is called pure, in the table or in the list of fifths, just if the wishes force it to
+  exactly the usual ratio.
 - Every fifth is listed as free or under its own exact error. What's left for the free fifths is
   what their errors come to together, however they're tuned.
 - Each `equal` line is given the error of every interval on it, measured from your own ratios.
-- Some fifth is listed as the worst unless all the fixed ones are pure. Those listed are exactly as far
-  from pure as each other, and no exact tie is left out. The same goes for each kind of third. That
-  they're the furthest from pure is only tested.
+- Some fifth is listed as the worst unless all the fixed ones are pure. Those listed are exactly as
+  far from pure as each other, and no exact tie is left out. The same goes for each kind of third.
+  That they're the furthest from pure is only tested.
 - For a warning, each note is compared with the nearest one to its right that it's tied to. Which of
   the two is higher is only tested.
 
@@ -140,36 +141,38 @@ report is made from. What it means to grant a wish is set down in src/meaning.st
   hold. It's made of your own wishes, it can't hold, and it can if any one of them is left out.
 - No circle closes earlier in the sheet.
 - The amount by which it misses is how far its last wish is from being pure, or from its share of
-  the error, whenever the others hold. That amount is never nothing.
+  the error, whenever the others hold. That amount is never zero.
 
 **The tuner's sheet**
 - The steps begin with the note whose pitch is given. They set every note that isn't free exactly
   once, and no free note.
 - A step and its checks compare its new note only with notes that earlier steps have set.
-- A pair in a step or a check is called pure just if it's exactly at its ratio in every tuning that
-  grants the wishes.
-- The rest is only tested: which ratio a pair gets, its rate, whether to raise or lower, which step
-  comes next, and that no check is left out. So it's tested, and not proved, that following the
-  steps gives the frequencies in the report.
+- A pair in a step or a check is called pure just if the wishes force it to exactly its ratio.
+- That following the steps gives the frequencies in the report is only tested. So are each pair's
+  ratio and rate, whether to raise or lower, which step comes next, that a note is set by ear
+  whenever it can be, and that no check is left out.
 
 **The meter**
-- A note gets an offset just if neither it nor A is free, and it's marked free just if it is.
-- Before it's turned into cents, a note's offset is exactly what takes its key, in equal temperament
-  from A, to its pitch in every tuning that grants the wishes. A's own offset is exactly nothing.
-- The rest is only tested: A's frequency, the cents, their signs and rounding, and which line each is
-  put on. So it's tested, and not proved, that a meter that's set as shown gives the frequencies in
-  the report, and that the frequency on the `pitch` line changes no offset.
+- A note gets an offset just if neither it nor A is free. Free notes, and no others, are marked free.
+- Before it's turned into cents, an offset is the exact distance from the key's equal-tempered pitch,
+  counted from A, to the pitch that the wishes force. A's own offset is exactly zero.
+- That a meter set as shown gives the frequencies in the report is only tested. So are the first
+  line, which gives A's frequency or says that the meter can't be set, and that the frequency on the
+  `pitch` line changes no offset.
 
-Two things outside the solver are proved too:
+**Input and output**
 - A written ratio passes the half-semitone limit just if it's nearer to the step between its keys
   than to any other number of semitones.
-- If writing the report or the help fails, other than at a closed pipe, the exit code is 3.
+- If the output or the help can't be written, other than at a closed pipe, the exit code is 3.
 
-The other proofs begin with the wishes that were read, and end with those ratios and lists. So these
-are only tested: reading the wishes, holding each step of a chain to that limit, the usual ratios,
-which keys make a fifth or a third, the cents and frequencies, which of two ratios is larger, the
-names of the commas, the order of each list, putting each list in its place in the report, turning it
-into text, and exiting with any other code that was chosen.
+**Only tested, for all of the above**
+- Reading your wishes and your pitch, holding each step of a chain to the half-semitone limit, and
+  handing what was read to the solver.
+- The usual ratios, which keys make a fifth or a third, and the names of the commas.
+- Every figure in cents or Hz, with its sign and rounding, and which of two ratios is larger.
+- Printing: turning each result into text, the order of each list, and putting each result on the
+  right line of the output that you asked for.
+- That the command really exits with 0, 1 or 2 when it should.
 
 The tests use historical tunings and ratios too close for floats to tell apart. They check that every
 wish is read from random sheets with comments, byte order marks and every kind of space and line end.
