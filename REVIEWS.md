@@ -41,3 +41,46 @@ None of these breaks a written rule, but each could hurt a user. The first three
 5. **A comment can get a sheet refused, if the file isn't UTF-8.** `pure C-G # café` saved as
    Windows-1252 gets `the wishes aren't UTF-8 text`, with no line number. NOTES.md says that a comment
    may hold anything, and neither it nor README.md mentions UTF-8.
+
+## 2027-01-07: a second look, where the review above didn't go
+
+**No bug was found.**
+
+### What was tried
+- Ten historical tunings (Vallotti, Young II, Kellner, Kirnberger I to III, Pythagorean and three
+  meantones), each from all twelve reference notes at four pitches, against frequencies worked out
+  from their definitions. The reports matched. Following only the printed steps of `--beats`, or the
+  printed offsets of `--meter`, came within 0.05 cents of every note.
+- 1,000 random sheets with their lines shuffled, repeated and turned over (G-C for C-G). No tuning,
+  step or offset changed. Each of the 241 circles was typed back in. It was refused again, and was
+  accepted with any one wish left out.
+- Sheets that were searched for wishes that magnify each other, up to 3,500 times, which put notes
+  as much as 289 octaves apart. None panicked, printed an infinity or took over a second, and the
+  offsets matched an exact solver.
+- Every control, format, space and dash character, and every digit outside ASCII, between two wishes
+  and in a comment. Line numbers in 2,000 mixes of line ends. Refusals of words of up to 2 MB.
+- Two examples cut short at every byte, and each joined to itself.
+- A two-minute pause at a terminal, in a named pipe, and in the reader of the output. Non-blocking
+  pipes, input that comes a byte at a time, a named pipe replaced while it's read, signals, a limit on
+  file size, a full or closed standard error, and odd file names.
+
+### For the owner to decide
+None of these breaks a written rule, and none gives a warning. The five above are still open.
+
+1. **Fifths that are written downward are widened, and not narrowed.** Tuners often lay out meantone
+   both ways from C, as in `equal C-G-D-A-E-B-F#-C#-G# C-F-Bb-Eb` with `pure C-E`. C-F is read as a
+   fourth and narrowed, as README.md says, so F-C, Bb-F and Eb-Bb come out 5.38 cents *wide*. The
+   report says that line 1 is "each 5.38 cents narrow", and shows the wide fifths in its other lists.
+   `--meter` gives Eb as -11.73 where meantone has +20.53. Should an `equal` line that mixes fifths
+   and fourths get a warning?
+2. **A wish that's spelled against the chain of fifths can give quite another tuning.** With
+   `equal Eb-Bb-F-C-G-D-A-E-B-F#-C#-G#`, `pure Ab-C` looks as good a way to ask for meantone as
+   `pure C-E`. But Ab is the chain's G#, so the fifths are only 0.24 cents narrow, and C-E is 20.53
+   cents wide. Should a sheet that has both names of one key get a note?
+3. **A sheet that's cut short in its `pitch` line is solved at the wrong pitch.** examples/meantone.txt
+   without its last two bytes is solved at A = 41 Hz. The warning that the first review's item 1 asks
+   about would catch this too.
+
+Harmless, but a tuner with a calculator may notice: a frequency that's exactly halfway between two
+hundredths can be rounded down, though a beat rate is always rounded up. `pure A-E-B` with
+`pitch A 415` puts B at exactly 466.875 Hz, which is shown as 466.87.
