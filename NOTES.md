@@ -1,13 +1,7 @@
 # Notes
 
 ## Open questions about the spec
-- **What should `--meter` show for free notes?** The ticket gives every key an offset, and doesn't
-  mention them. Rule 4 outranks it, so a free note's line says `free` in place of an offset.
-- **And if A itself is free?** That can happen when the `pitch` line names another note. There's then
-  nothing to calibrate to, so the first line says that the meter can't be set, and no key gets a
-  number: free notes, A among them, say `free`, and the others say `no offset`. The exit code is 0,
-  as for any tuning with free notes. The other choice is to calibrate to a stand-in for A, so that
-  the fixed notes could still be tuned.
+None.
 
 ## Rules that must always hold
 1. Every wish holds exactly in the tuning that I'm shown: pure intervals are pure, and those that
@@ -27,6 +21,8 @@
 9. A pair on the tuner's sheet is called pure just if it's exactly at the ratio shown.
 10. A meter that's set as shown gives the tuning in the report, to within the rounding.
 11. Changing only the frequency on my `pitch` line changes no offset for the meter.
+12. The report, the tuner's sheet and the meter's offsets give the same warnings, and a warning
+    changes no figure or exit code.
 
 ## Other rules that a user would notice
 - Intervals that share the error get the same error in the same direction, and that may be wide, as
@@ -55,18 +51,25 @@
   be the shortest.
 - Wishes that fix a note no higher than one to its left are solved, with a warning, however slightly
   the two cross. Each note is compared with the nearest one to its right that's at a fixed distance.
+- An `equal` line gets one warning if two of its intervals have semitones that differ and add up to
+  twelve, whatever their ratios, and even if its error is free or nothing. The warning's second name
+  is the line's first interval with such a partner before it, and its first is the earliest partner.
+- A pitch gets a warning if it's half an octave or more from its key's unrounded frequency in equal
+  temperament at A = 440, as Eb is at exactly 220 or 440. That's judged to about 15 digits.
 - The table of errors and the worst intervals cover only fifths and thirds, and judge them by 3/2,
   5/4 and 6/5, whatever ratio she wrote. They're ranked exactly, and exact ties for the worst are
   all listed. Free ones aren't ranked, even where the error that's left for them means that one will
   be worse.
 - An error below 0.01 cents is shown as `<0.01`, with no direction, and never as pure.
-- The report has one spelling for each key: C# Eb F# G# Bb. A circle is listed in her own spelling.
+- The report has one spelling for each key: C# Eb F# G# Bb. So has the warning about the pitch. A
+  circle, and a warning about an `equal` line, are in her own spelling.
 - On the tuner's sheet, a wish whose n is above 10 is passed over, and a later wish on the same two
   keys can still give the pair its ratio. That n is taken after turning over and reducing.
 - A beat rate that's halfway between two hundredths is rounded up, so 4.125 is shown as 4.13, and
   12.005 is too fast. One of 0.007 is `under 0.01 beats`, and one of exactly 0.01 isn't. A rate that
   falls short of such a boundary by less than a trillionth of the beating harmonic's frequency
   counts as on it.
+- A frequency that's halfway between two hundredths may be rounded either way.
 - A step that's `under 0.01 beats` has no direction, so it doesn't say raise or lower.
 - A note that's set by frequency gets the very figure that the report shows for it.
 - The meter's A is the figure in the report's table, to two decimals, even if the `pitch` line gives
