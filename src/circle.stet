@@ -74,7 +74,8 @@ pub fn find(list: [Wish]) -> Circle? {
 
 pub fn Circle.report(self) -> Text {
   last = @members.last() else panic("a circle has members")
-  rows: List<List<Text>> = @members.map(wish => ["  line {wish.line}", wish.kind.name, wish.label])
+  rows: List<List<Text>> =
+    @members.map(wish => ["  line {wish.line}", wish.kind.name, wish.label()])
   wanted = match last.kind {
     :pure => "being pure"
     :equal => "its share of the error"
@@ -82,7 +83,7 @@ pub fn Circle.report(self) -> Text {
 
   "These wishes form a circle, and can't all hold:\n\n"
     + unicode.format_table(rows, [])
-    + "\nIf the others hold, {last.label} on line {last.line} misses {wanted}.\n"
+    + "\nIf the others hold, {last.label()} on line {last.line} misses {wanted}.\n"
     + "Compared with that, it's {amounts.describe(@miss)}.\n"
     + "Giving up any one of them breaks this circle.\n"
 }

@@ -143,8 +143,9 @@ fn parse_chain(line: Int, kind: Kind, word: Str) -> List<Wish> {
 
   var found = List<Wish>()
   for step in 1..names.size {
-    name = "{names[step - 1]}-{names[step]}"
-    interval = Interval { from: parse_note(names[step - 1]), to: parse_note(names[step]) }
+    (from, to) = (names[step - 1], names[step])
+    name = "{from}-{to}"
+    interval = Interval { from: parse_note(from), to: parse_note(to) }
     if interval.from == interval.to { fail Problem.same_key(name) }
 
     (numerator, denominator) = if written_ratio is some(ratio) {
@@ -153,10 +154,13 @@ fn parse_chain(line: Int, kind: Kind, word: Str) -> List<Wish> {
       wishes.usual_ratio(interval.semitones()) else fail Problem.needs_ratio(name)
     }
 
-    label = "{name}={numerator}/{denominator}"
-    if not is_near(numerator, denominator, interval.semitones()) { fail Problem.wrong_size(label) }
     aim = Aim { interval, pure: Product.of(numerator, denominator) }
-    found.push(Wish { line, kind, aim, ratio: (numerator, denominator), label })
+    wish = Wish { line, kind, aim, ratio: (numerator, denominator), names: (from, to) }
+    if not is_near(numerator, denominator, interval.semitones()) {
+      fail Problem.wrong_size(wish.label())
+    }
+
+    found.push(wish)
   }
 
   found

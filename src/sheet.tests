@@ -2,7 +2,7 @@ import unicode
 import ./model
 
 fn summary(text: Str) -> Text {
-  parse(text).wishes.map(wish => "{wish.line} {wish.kind.name} {wish.label}").join(", ")
+  parse(text).wishes.map(wish => "{wish.line} {wish.kind.name} {wish.label()}").join(", ")
 }
 
 fn problem_in(text: Str) -> Problem? {
@@ -131,7 +131,7 @@ test "any two notes are read as those keys, at the agreed ratio or not at all" {
       name = "{low}-{high}"
       if agreed.get((to - from + 12) % 12) is some(exponents) {
         wish = parse("pure {name}").wishes[0]
-        expect wish.aim.interval == Interval { from, to } and wish.label.starts_with("{name}=")
+        expect wish.aim.interval == Interval { from, to } and wish.label().starts_with("{name}=")
         expect [2, 3, 5].map(prime => wish.aim.pure.power(prime)) == exponents
         expect wish.aim.pure.primes().all(prime => prime <= 5)
       } else if from == to {

@@ -14,8 +14,14 @@ pub data Wish {
   kind: Kind,
   aim: Aim,
   ratio: (Term, Term),  // the two numbers of the aim's pure ratio, as she wrote them
-  label: Text,          // the interval in her own spelling and its ratio, as in Ab-Eb=3/2
+  names: (Text, Text),  // the interval's two notes, in her own spelling
 }
+
+// The interval in her own spelling, as in Ab-Eb.
+pub fn Wish.name(self) -> Text { "{@names.0}-{@names.1}" }
+
+// The same with its ratio, as in Ab-Eb=3/2.
+pub fn Wish.label(self) -> Text { "{@name()}={@ratio.0}/{@ratio.1}" }
 
 pub spec fn Wish.shares_error_with(self, other: Wish) -> Bool {
   @kind == :equal and other.kind == :equal and @line == other.line
