@@ -58,6 +58,20 @@ closing (try examples/impossible.txt).
 The exit code is 0 for a tuning, even with free notes, 1 for a circle, 2 for input that can't be
 read, and 3 if the output couldn't be written. A pipe that's closed early, as by `head`, gives 141.
 
+## Warnings
+
+Some sheets can be solved, but may not say what you meant. They're solved as written, with the same
+figures and exit code, and get a block of warnings. It follows the notes in the report, and ends the
+output of `--beats` and `--meter`. A circle or a refused sheet gets none. They come in this order:
+
+    Warning: line 1 mixes C-G with C-F. Intervals go up, so narrowing C-F widens F-C.
+    Warning: C# isn't higher than the C to its left.
+
+- An `equal` line has two intervals whose semitones differ and add up to twelve, such as a fifth and
+  a fourth. For the fifths below C, write `Eb-Bb-F-C`, and not `C-F-Bb-Eb`. Each line is warned of
+  once.
+- Your wishes make two notes meet or cross.
+
 ## The tuner's sheet
 
 With `--beats`, you get an order of work for tuning by ear, in place of the report:
@@ -102,7 +116,7 @@ for each key from C to B:
   rounds to zero is `0.00`, with no sign.
 - A free note's line says `free`. If A is free, the first line says that the meter can't be set, and
   the notes that are fixed say `no offset`. Add a wish that ties A to them.
-- The report's warnings about notes that meet or cross follow the offsets.
+- The report's warnings follow the offsets.
 
 Circles, mistakes and exit codes are the same as without `--meter`. Giving both `--meter` and
 `--beats` is refused, with exit code 2.

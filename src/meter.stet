@@ -24,7 +24,7 @@ pub fn report(solved: Tuning, reference: Reference) -> Text {
   }
 
   list = unicode.format_table(rows, [:left, :right])
-  "{heading(solved, reference)}\n\n{list}{scale.order_warnings(solved)}"
+  "{heading(solved, reference)}\n\n{list}{scale.warnings(solved)}"
 }
 
 fn heading(solved: Tuning, reference: Reference) -> Text {

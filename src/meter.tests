@@ -187,6 +187,50 @@ test "if A is free, the meter can't be set, and the warnings still follow" {
     """
 }
 
+test "fifths that are written downward are solved as fourths, with a warning" {
+  expect report_of("equal C-G-D-A-E-B-F#-C#-G# C-F-Bb-Eb\npure C-E\n") == """
+    Set the meter to A = 440.00 Hz. Offsets are in cents from equal temperament.
+
+    C   +10.26
+    C#  -13.69
+    D    +3.42
+    Eb  -11.73
+    E    -3.42
+    F    +2.93
+    F#  -10.26
+    G    +6.84
+    G#  -17.11
+    A     0.00
+    Bb   -4.40
+    B    -6.84
+
+    Warning: line 1 mixes C-G with C-F. Intervals go up, so narrowing C-F widens F-C.
+
+    """
+}
+
+test "a third beside a sixth gets a warning even if they're free, and two tritones don't" {
+  expect report_of("equal A-C# F-A C-Ab\nequal A-Eb=7/5 F#-C=10/7\npure A-C\n") == """
+    Set the meter to A = 440.00 Hz. Offsets are in cents from equal temperament.
+
+    C   +15.64
+    C#    free
+    D     free
+    Eb    free
+    E     free
+    F     free
+    F#    free
+    G     free
+    G#    free
+    A     0.00
+    Bb    free
+    B     free
+
+    Warning: line 1 mixes A-C# with C-Ab. Intervals go up, so narrowing C-Ab widens Ab-C.
+
+    """
+}
+
 test "an offset has a sign just if it doesn't round to zero" {
   expect [0.0, -0.0, 0.0049, -0.0049].all(cents => with_sign(cents) == "0.00")
   expect with_sign(0.0051) == "+0.01" and with_sign(-0.0051) == "-0.01"

@@ -4,6 +4,7 @@ import ./keyboard { Interval, Note, middle_c, note_name }
 import ./meaning { is_distance, is_free }
 import ./ratio { Ratio }
 import ./sheet { Reference }
+import ./slips
 import ./tuning { Tuning }
 
 // What the table says of a note.
@@ -38,7 +39,13 @@ pub fn remarks(solved: Tuning, reference: Reference) -> Text {
     text += "\nFree, since the wishes don't tie them to {anchor}: {free.join(" ")}\n"
   }
 
-  text + order_warnings(solved)
+  text + warnings(solved)
+}
+
+// All the warnings, if there are any, in one block after a blank line.
+pub fn warnings(solved: Tuning) -> Text {
+  text = slips.warnings(solved.granted) + order_warnings(solved)
+  if text.is_empty() { "" } else { "\n{text}" }
 }
 
 fn Row.cells(self) -> List<Text> {
@@ -105,7 +112,7 @@ pub spec fn is_tied(from: Note, to: Note, solved: Tuning) -> Bool {
 }
 
 // Wishes that can all hold may still push a note as far as its neighbor, or past it.
-pub fn order_warnings(solved: Tuning) -> Text {
+fn order_warnings(solved: Tuning) -> Text {
   var text = ""
   for note in 0..12 {
     (neighbor, size) = next_tied(solved, note) else continue
@@ -114,7 +121,7 @@ pub fn order_warnings(solved: Tuning) -> Text {
     }
   }
 
-  if text.is_empty() { "" } else { "\n{text}" }
+  text
 }
 
 // Returns the nearest key to the right that's at a fixed distance from a note, and that distance.

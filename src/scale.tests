@@ -174,7 +174,8 @@ test "there's a warning just if two notes are out of order, and it's true" (
     }
   }
 
-  warnings = report_of(model.sheet_text(kept)).lines().filter(row => row.starts_with("Warning"))
+  rows = report_of(model.sheet_text(kept)).lines()
+  warnings = rows.filter(row => row.starts_with("Warning") and not row.contains(" mixes "))
   expect warnings.is_empty() == true_warnings.is_empty()
   expect warnings.all(warning => true_warnings.has(warning))
 }

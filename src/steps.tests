@@ -134,6 +134,8 @@ test "a note that's fixed only through a free one is set by frequency" {
 
     Free, since the wishes don't tie them to A: C C# D Eb E F G G# Bb
 
+    Warning: line 1 mixes A-E with B-E. Intervals go up, so narrowing B-E widens E-B.
+
     """
 }
 

@@ -1,0 +1,39 @@
+// Warnings about what a sheet says, but she may not have meant. It's still solved as written.
+import ./keyboard { Note }
+import ./wishes { Wish }
+
+// A line for each likely slip.
+pub fn warnings(list: [Wish]) -> Text {
+  var text = ""
+  for mix in mixes(list) {
+    (first, second) = (list[mix.first], list[mix.second])
+    text += "Warning: line {first.line} mixes {first.name()} with {second.name()}. Intervals go up, "
+      + "so narrowing {second.name()} widens {second.names.1}-{second.names.0}.\n"
+  }
+
+  text
+}
+
+// The positions of two wishes on one `equal` line, such as a fifth and a fourth, whose semitones
+// differ and make an octave.
+data Mix { first: Size, second: Size }
+
+// Returns the earliest mix of each line that has one, in the sheet's order.
+fn mixes(list: [Wish]) -> List<Mix> {
+  var found = List<Mix>(), mixed_lines = Set<Int>()
+  var earliest = Map<(Int, Note), Size>()  // where each line first has each number of semitones
+  for at, wish in list {
+    semitones = wish.aim.interval.semitones()
+    turned = (12 - semitones) % 12
+    if wish.kind != :equal or turned == semitones or mixed_lines.has(wish.line) { continue }
+
+    if earliest.get((wish.line, turned)) is some(first) {
+      found.push(Mix { first, second: at })
+      mixed_lines.add(wish.line)
+    } else if not earliest.has((wish.line, semitones)) {
+      earliest[(wish.line, semitones)] = at
+    }
+  }
+
+  found
+}
