@@ -64,9 +64,12 @@ Some sheets can be solved, but may not say what you meant. They're solved as wri
 figures and exit code, and get a block of warnings. It follows the notes in the report, and ends the
 output of `--beats` and `--meter`. A circle or a refused sheet gets none. They come in this order:
 
+    Warning: C at 523.3 Hz is far from its usual 261.63 Hz in the octave from middle C.
     Warning: line 1 mixes C-G with C-F. Intervals go up, so narrowing C-F widens F-C.
     Warning: C# isn't higher than the C to its left.
 
+- Your pitch is half an octave or more from that key's in equal temperament at A = 440. A C fork's
+  523.3 suits a four-foot rank, but gives twice the beat rates that you'd want at middle C.
 - An `equal` line has two intervals whose semitones differ and add up to twelve, such as a fifth and
   a fourth. For the fifths below C, write `Eb-Bb-F-C`, and not `C-F-Bb-Eb`. Each line is warned of
   once.

@@ -111,6 +111,67 @@ test "what follows from ratios that suit their keys may be any size" with scenar
   })
 }
 
+test "the report for a sheet that's cut short in its pitch has a warning" with scenarios {
+  with_tool(() => {
+    result = run_command("", input: "equal C-G-D-A B-F#\npure A-E-B F#-C#-G#-Eb-Bb-F-C\npitch A 44")
+    expect result.exit_code == 0 and result.stderr == ""
+    expect result.stdout == """
+      A is 44 Hz. Exact forms and cents are from C.
+
+      Note  Exact form         Cents     Hz
+      C     1                   0.00  26.34
+      C#    2^8 * 3^-5         90.22  27.75
+      D     2^(13/2) * 3^-4   192.18  29.43
+      Eb    2^5 * 3^-3        294.13  31.22
+      E     2^(33/4) * 3^-5   390.22  33.00
+      F     2^2 * 3^-1        498.04  35.12
+      F#    2^10 * 3^-6       588.27  37.00
+      G     2^(15/4) * 3^-2   696.09  39.38
+      G#    2^7 * 3^-4        792.18  41.62
+      A     2^(41/4) * 3^-6   888.27  44.00
+      Bb    2^4 * 3^-2        996.09  46.83
+      B     2^(29/4) * 3^-4  1092.18  49.50
+
+      Warning: A at 44 Hz is far from its usual 440.00 Hz in the octave from middle C.
+
+      Cents from pure, where + is wide and - is narrow:
+
+      From  Fifth  Major third  Minor third
+      Eb     pure       +15.64       -21.51
+      Bb     pure        +9.78       -21.51
+      F      pure        +3.91       -21.51
+      C     -5.87        +3.91       -21.51
+      G     -5.87        +9.78       -15.64
+      D     -5.87        +9.78        -9.78
+      A      pure       +15.64        -3.91
+      E      pure       +15.64        -9.78
+      B     -5.87       +15.64       -15.64
+      F#     pure       +21.51       -15.64
+      C#     pure       +21.51       -15.64
+      G#     pure       +21.51       -15.64
+
+      Twelve fifths make exactly seven octaves, so together they're
+      23.46 cents narrow (the Pythagorean comma). Each one's part of that:
+        5.87 cents narrow (1/4 of the Pythagorean comma):
+          C-G G-D D-A B-F#
+        pure:
+          Eb-Bb Bb-F F-C A-E E-B F#-C# C#-G# G#-Eb
+
+      The errors that you asked to share:
+        line 1: each 5.87 cents narrow (1/4 of the Pythagorean comma)
+
+      The worst intervals:
+        Fifth, 5.87 cents narrow (1/4 of the Pythagorean comma):
+          C-G G-D D-A B-F#
+        Major third, 21.51 cents wide (the syntonic comma):
+          F#-Bb C#-F G#-C
+        Minor third, 21.51 cents narrow (the syntonic comma):
+          Eb-F# Bb-C# F-G# C-Eb
+
+      """
+  })
+}
+
 test "--beats prints the tuner's sheet in place of the report" with scenarios {
   with_tool(() => {
     result = run_command("--beats meantone")

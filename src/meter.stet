@@ -24,7 +24,7 @@ pub fn report(solved: Tuning, reference: Reference) -> Text {
   }
 
   list = unicode.format_table(rows, [:left, :right])
-  "{heading(solved, reference)}\n\n{list}{scale.warnings(solved)}"
+  "{heading(solved, reference)}\n\n{list}{scale.warnings(solved, reference)}"
 }
 
 fn heading(solved: Tuning, reference: Reference) -> Text {

@@ -1,5 +1,6 @@
 import ./model
 import ./sheet
+import ./slips
 
 // A note's row, with an offset in its exact form.
 fn exact_row(text: Str, name: Str) -> Text {
@@ -231,6 +232,45 @@ test "a third beside a sixth gets a warning even if they're free, and two triton
     """
 }
 
+test "the pitch is warned of first, then the equal lines, and then crossed notes" {
+  wishes = """
+    pure Eb-Bb-F-C-G-D-A-E-B-F#-C#-G#=40/27
+    equal A#-F-C=40/27 E-A-D=27/20
+    equal C-G-D
+    equal E-C=8/5 B-G
+    equal E-A=27/20 C-G=40/27
+    pitch D# 440
+
+    """
+
+  expect report_of(wishes) == """
+    Set the meter to A = 581.49 Hz. Offsets are in cents from equal temperament.
+
+    C    +58.65
+    C#   -78.21
+    D    +19.55
+    Eb  +117.31
+    E    -19.55
+    F    +78.21
+    F#   -58.65
+    G    +39.10
+    G#   -97.76
+    A      0.00
+    Bb   +97.76
+    B    -39.10
+
+    Warning: Eb at 440 Hz is far from its usual 311.13 Hz in the octave from middle C.
+    Warning: line 2 mixes A#-F with E-A. Intervals go up, so narrowing E-A widens A-E.
+    Warning: line 5 mixes E-A with C-G. Intervals go up, so narrowing C-G widens G-C.
+    Warning: C# isn't higher than the C to its left.
+    Warning: E isn't higher than the Eb to its left.
+    Warning: F# isn't higher than the F to its left.
+    Warning: G# isn't higher than the G to its left.
+    Warning: B isn't higher than the Bb to its left.
+
+    """
+}
+
 test "an offset has a sign just if it doesn't round to zero" {
   expect [0.0, -0.0, 0.0049, -0.0049].all(cents => with_sign(cents) == "0.00")
   expect with_sign(0.0051) == "+0.01" and with_sign(-0.0051) == "-0.01"
@@ -294,12 +334,18 @@ test "a meter that's set as shown gives the tuning in the report" (
 }
 
 // Rule 11.
-test "the frequency on the pitch line changes only the first line" (
+test "the frequency on the pitch line changes only the first line and its own warning" (
   lines: [model.Line; 6],
   anchor: Note,
   fifths: model.Key,
   hertz: sheet.Hertz,
 ) {
   start = "{model.sheet_text(with_fifths(lines, fifths + 1))}pitch {note_name(anchor)}"
-  expect report_of("{start} {hertz}").lines()[1..] == report_of("{start} 440").lines()[1..]
+  warning = slips.pitch_warning(Reference { note: anchor, hertz })
+
+  // 360 Hz is less than half an octave from every key, so it gets no warning.
+  blocks = report_of("{start} 360").split_text("\n\n")
+  warnings = warning + (blocks.get(2) else "")
+  expected = blocks[1].lines() + if warnings.is_empty() { [] } else { [""] + warnings.lines() }
+  expect report_of("{start} {hertz}").lines()[1..] == [""] + expected
 }

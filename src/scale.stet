@@ -39,12 +39,13 @@ pub fn remarks(solved: Tuning, reference: Reference) -> Text {
     text += "\nFree, since the wishes don't tie them to {anchor}: {free.join(" ")}\n"
   }
 
-  text + warnings(solved)
+  text + warnings(solved, reference)
 }
 
 // All the warnings, if there are any, in one block after a blank line.
-pub fn warnings(solved: Tuning) -> Text {
-  text = slips.warnings(solved.granted) + order_warnings(solved)
+pub fn warnings(solved: Tuning, reference: Reference) -> Text {
+  text =
+    slips.pitch_warning(reference) + slips.mix_warnings(solved.granted) + order_warnings(solved)
   if text.is_empty() { "" } else { "\n{text}" }
 }
 

@@ -12,7 +12,7 @@ pub type Hertz = F64 where 20.0 <= it <= 20_000.0  // what can be heard
 // The note that's tuned first, and its frequency in the octave from middle C upward.
 pub data Reference { note: Note, hertz: Hertz }
 
-const concert_pitch = Reference { note: 9, hertz: 440.0 }
+pub const concert_pitch = Reference { note: 9, hertz: 440.0 }
 
 pub data Sheet { reference: Reference, wishes: List<Wish> }
 

@@ -1,9 +1,25 @@
 // Warnings about what a sheet says, but she may not have meant. It's still solved as written.
-import ./keyboard { Note }
+import ./keyboard { Note, note_name }
+import ./sheet { Reference, concert_pitch }
 import ./wishes { Wish }
 
-// A line for each likely slip.
-pub fn warnings(list: [Wish]) -> Text {
+// A pitch that's half an octave or more from its key's usual one may belong to another octave.
+pub fn pitch_warning(reference: Reference) -> Text {
+  Reference { note, hertz } = reference
+  if usual_hertz(note - 6) < hertz < usual_hertz(note + 6) { return "" }
+
+  "Warning: {note_name(note)} at {hertz} Hz is far from its usual {usual_hertz(note).to_fixed(2)} Hz "
+    + "in the octave from middle C.\n"
+}
+
+// The equal-tempered frequency of the key that's this many semitones above middle C. It's exact for
+// every A, and so for Eb's two limits, which are the only ones that a pitch can be exactly on.
+fn usual_hertz(key: Int) -> F64 {
+  concert_pitch.hertz * F64(2).pow(F64(key - concert_pitch.note) / 12.0)
+}
+
+// An `equal` line that mixes, say, fifths with fourths may have had some fifths written downward.
+pub fn mix_warnings(list: [Wish]) -> Text {
   var text = ""
   for mix in mixes(list) {
     (first, second) = (list[mix.first], list[mix.second])

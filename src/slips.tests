@@ -1,7 +1,33 @@
 import ./model
-import ./sheet
 
-fn warnings_for(text: Str) -> Text { warnings(sheet.parse(text).wishes) }
+fn warning_at(pitch: Str) -> Text { pitch_warning(sheet.parse("pitch {pitch}").reference) }
+
+test warning_at {
+  "C 523.3"             => "Warning: C at 523.3 Hz is far from its usual 261.63 Hz in the octave from middle C.\n"
+  "D# 440.00"           => "Warning: Eb at 440 Hz is far from its usual 311.13 Hz in the octave from middle C.\n"
+  "Eb 220"              => "Warning: Eb at 220 Hz is far from its usual 311.13 Hz in the octave from middle C.\n"
+  "Cb 20"               => "Warning: B at 20 Hz is far from its usual 493.88 Hz in the octave from middle C.\n"
+  "A 20000"             => "Warning: A at 20000 Hz is far from its usual 440.00 Hz in the octave from middle C.\n"
+  "Eb 439.999999999999" => ""
+  "Eb 220.000000000001" => ""
+  "A 311.13"            => ""
+}
+
+// The published frequencies of equal temperament, from middle C up.
+const published = [
+  261.625565, 277.182631, 293.664768, 311.126984, 329.627557, 349.228231,
+  369.994423, 391.995436, 415.304698, 440.0, 466.163762, 493.883301,
+]
+
+test "each key's warning begins half an octave from its unrounded frequency" {
+  note = each(0..12)
+  (usual, half_octave) = (published[note], F64(2).sqrt())
+  (limit, outward) = each((usual * half_octave, 0.00001), (usual / half_octave, -0.00001))
+  expect warning_at("{note_name(note)} {limit - outward}") == ""
+  expect warning_at("{note_name(note)} {limit + outward}").contains("usual {usual.to_fixed(2)} Hz")
+}
+
+fn warnings_for(text: Str) -> Text { mix_warnings(sheet.parse(text).wishes) }
 
 expect warnings_for("equal C-G-D-A-E-B-F#-C#-G# C-F-Bb-Eb\npure C-E")
   == "Warning: line 1 mixes C-G with C-F. Intervals go up, so narrowing C-F widens F-C.\n"

@@ -184,6 +184,32 @@ test "the free notes and the warnings follow the steps" {
     """
 }
 
+test "a C fork's pitch is solved as it stands, with a warning" {
+  expect report_of("equal C-G-D-A B-F#\npure A-E-B F#-C#-G#-Eb-Bb-F-C\npitch C 523.3\n") == """
+    Notes are in the octave from middle C. Beats are per second.
+
+    Set C to 523.30 Hz
+    Set F from C, 4/3: pure
+    Set Bb from F, 4/3: pure
+    Set Eb from Bb, 3/2: pure
+    Set G# from Eb, 4/3: pure
+    Set C# from G#, 3/2: pure
+    Set F# from C#, 4/3: pure
+    Set G from C, 3/2: lower to 5.31 beats (narrow)
+    Set E from C, 5/4: raise to 5.92 beats (wide)
+    Set B from E, 3/2: pure
+      check with F#, 4/3: 9.98 beats (wide)
+    Set A from E, 4/3: pure
+      check with C, 5/3: 5.92 beats (wide)
+      check with F, 5/4: 7.89 beats (wide)
+    Set D from A, 3/2: raise to 5.93 beats (narrow)
+      check with G, 4/3: 7.94 beats (wide)
+
+    Warning: C at 523.3 Hz is far from its usual 261.63 Hz in the octave from middle C.
+
+    """
+}
+
 // At the lowest pitch hardly any pair is too fast, and at the highest most are.
 table Pitch | hertz: F64 {
   low       | 20.0
