@@ -1,5 +1,8 @@
 // These tests run the real main on a simulated machine.
 import server/scenarios { CommandResult, run_command, start_command }
+import ./keyboard
+import ./model
+import ./slips
 
 const meantone = "equal Eb-Bb-F-C-G-D-A-E-B-F#-C#-G#\npure C-E\npitch A 415\n"
 
@@ -225,6 +228,41 @@ test "a circle or a mistake gets the same answer with --beats or --meter" with s
     result = run_command(each("--beats", "--meter"), input: input)
     expect result.exit_code == exit_code
     expect result == run_command("", input: input)
+  })
+}
+
+// The paragraphs of an answer that have a warning in them.
+fn warning_blocks(output: Str) -> List<Text> {
+  output.split_text("\n\n")
+    .filter(block => block.contains("Warning"))
+    .map(block => "{block.trim()}\n")
+}
+
+// Rule 12.
+test "the report, --beats and --meter have the same block of warnings" (
+  lines: [model.Line; 8],
+  reference: sheet.Reference,
+) {
+  wishes = model.sheet_text(model.without_clashes(lines))
+  plan = sheet.parse("{wishes}pitch {keyboard.note_name(reference.note)} {reference.hertz}")
+  beats = each(true, false)
+  (report_code, report) = answer(plan, Options { file: none, beats: false, meter: false })
+  (other_code, other) = answer(plan, Options { file: none, beats, meter: not beats })
+  expect report_code == 0 and other_code == 0
+
+  blocks = warning_blocks(report)
+  expect blocks.size <= 1 and warning_blocks(other) == blocks
+  expect blocks.join("")
+    .starts_with(slips.pitch_warning(reference) + slips.mix_warnings(plan.wishes))
+}
+
+test "a circle or a refused sheet gets no warning" with scenarios {
+  with_tool(() => {
+    (last_line, exit_code) = each(("pure C-E-G#-C", 1), ("pure C-H", 2))
+    input = "pitch C 523.3\nequal C-G C-F\n{last_line}"
+    result = run_command(each("", "--beats", "--meter"), input: input)
+    expect result.exit_code == exit_code
+    expect warning_blocks(result.stdout + result.stderr) == []
   })
 }
 
