@@ -96,6 +96,15 @@ test "a refusal names a character that may look like another" with scenarios {
   })
 }
 
+test "a space before a sharp is a mistake in the sheet" with scenarios {
+  with_tool(() => {
+    advice = "the # after 'A-C' looks like a sharp, so remove the space before it, or the comment"
+    expect run_command("", input: "equal Eb-Bb-F-C-G-D-A-E-B-F#-C#-G#\npure A-C # \n")
+      == refusal("line 2: {advice}")
+    expect run_command("--beats", input: "pure A-C\u{2009}#-F\n") == refusal("line 1: {advice}")
+  })
+}
+
 test "a ratio on the wrong keys is a mistake in the sheet" with scenarios {
   with_tool(() => {
     expect run_command("", input: "pure C-E=6/5\n") == refusal(
