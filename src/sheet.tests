@@ -309,6 +309,25 @@ test "the kind of space changes neither what's read nor why it's refused" (
   expect outcome(with_other_spaces(text, space)) == outcome(text)
 }
 
+// Each line has its sharp where nothing, a ratio or more of the chain follows it. One that's
+// followed by another word can't be told from a comment.
+test "a space before a sharp never gives another tuning" (space: u8, end: LineEnd) {
+  for letter in Letter.all {
+    sharp = (letter.key + 1) % 12
+    for step in model.Step.all {
+      below = keyboard.note_name((sharp + 12 - step.semitones) % 12)
+      above = keyboard.note_name((sharp + step.semitones) % 12)
+      (name, ratio) = (letter.name.upper_ascii(), "={step.numerator}/{step.denominator}")
+      for start in ["pure {name}", "pure {below}-{name}", "equal C-G {below}-{name}"] {
+        for rest in ["", "  ", ratio, "-{above}", "-{above}{ratio} C-E # low"] {
+          slipped = with_other_spaces("{start} #{rest}", space) + end.characters
+          expect problem_in(slipped) is not none
+        }
+      }
+    }
+  }
+}
+
 test "a damaged sheet is read or refused, without a panic" (position: u8, replacement: Char) {
   var chars = "pitch A 415 # low\npure C-E♭=7/6\nequal C-G-D B-F#\n".char_list()
   chars[Int(position) % chars.size] = replacement
