@@ -23,6 +23,7 @@ None.
 11. Changing only the frequency on my `pitch` line changes no offset for the meter.
 12. The report, the tuner's sheet and the meter's offsets give the same warnings, and a warning
     changes no figure or exit code.
+13. What a comment holds never changes the answer, unless it's refused for looking like a sharp.
 
 ## Other rules that a user would notice
 - Intervals that share the error get the same error in the same direction, and that may be wide, as
@@ -46,6 +47,7 @@ None.
 - If the words of a refused line, before its comment, hold any character but printable ASCII, ♯ and
   ♭, the message ends by naming the first, in at least four capital hex digits. A comment may hold
   anything.
+- A comment that looks like a sharp is a line's mistake only if it has no other.
 - Wishes that repeat or follow from others are accepted.
 - If there are several circles, one is shown, of those that close earliest in the sheet. It needn't
   be the shortest.

@@ -32,7 +32,9 @@ Put your wishes in a text file, or send them to standard input. This is quarter-
   keys. So a slip such as `C-E=6/5` is refused, and so is `C-E-G=6/5`.
 - A ratio at the end of a chain is for **every** step of it, so `C-D-E=9/8` is `C-D=9/8 D-E=9/8`.
   To give it to one step, write that step apart, as in `C-E E-G=6/5`.
-- A `#` at the start of a word begins a comment.
+- A `#` at the start of a word begins a comment, so put no space before a sharp. A line is refused
+  if its last word ends in a capital from A to G, and its comment is `#` with only spaces after it,
+  or begins `#-` or `#=`. That's as far as the check goes: `pure A-C # D-F#` is A-C and a comment.
 - You can paste wishes from a document, or join saved sheets that each end their last line. No-break
   spaces, thin spaces and their like count as plain ones. A zero-width space, or an en dash for `-`,
   is refused, and the message ends by naming it, as in `(the line has U+2013)`.

@@ -120,6 +120,35 @@ test "Vallotti from C is measured from A" {
     """
 }
 
+test "Vallotti, with comments that aren't sharps and a pitch that's just near enough" {
+  wishes = """
+    #
+    equal B-E-A-D-G-C-F #Vallotti
+    pure F-Bb-Eb B-F#-C#-G# #
+    pure G#-Eb #-----
+    pitch A 311.13 #
+
+    """
+
+  expect report_of(wishes) == """
+    Set the meter to A = 311.13 Hz. Offsets are in cents from equal temperament.
+
+    C   +5.87
+    C#   0.00
+    D   +1.96
+    Eb  +3.91
+    E   -1.96
+    F   +7.82
+    F#  -1.96
+    G   +3.91
+    G#  +1.96
+    A    0.00
+    Bb  +5.87
+    B   -3.91
+
+    """
+}
+
 test "a large offset stays with its key, and the warnings follow" {
   expect report_of("pure Eb-Bb-F-C-G-D-A-E-B-F#-C#-G#=40/27") == """
     Set the meter to A = 440.00 Hz. Offsets are in cents from equal temperament.

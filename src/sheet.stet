@@ -40,6 +40,7 @@ pub type Problem =
   | nothing_to_share
   | bad_pitch
   | second_pitch
+  | stray_sharp(Text)
 
 fn Problem.message(self) -> Text {
   match self {
@@ -56,6 +57,8 @@ fn Problem.message(self) -> Text {
     :nothing_to_share => "equal needs at least two intervals to share the error"
     :bad_pitch => "pitch needs a note and a frequency from 20 to 20000 Hz, as in: pitch A 415"
     :second_pitch => "only one note can be given a pitch"
+    :stray_sharp(word) =>
+      "the # after '{word}' looks like a sharp, so remove the space before it, or the comment"
   }
 }
 
@@ -63,7 +66,8 @@ pub fn parse(text: Str) -> Sheet {
   var reference: Reference? = none, all_wishes = List<Wish>()
   for index, content in split_lines(text) {
     line = index + 1
-    words = words_before_comment(without_byte_order_marks(content))
+    (body, comment) = cut_comment(without_byte_order_marks(content))
+    words = unicode.words(body)
     [keyword, ..] = words else continue
     {
       if Kind.from_name(keyword) is some(kind) {
@@ -74,6 +78,9 @@ pub fn parse(text: Str) -> Sheet {
       } else {
         fail Problem.unknown_word(keyword)
       }
+
+      last_word = words[words.size - 1]
+      if looks_like_sharp(last_word, comment) { fail Problem.stray_sharp(last_word) }
     } catch problem {
       fail Mistake { line, problem, odd_char: first_odd_char(words) }
     }
@@ -98,18 +105,25 @@ fn without_byte_order_marks(content: Str) -> Str {
   rest
 }
 
-// A # inside a word is a sharp, so only one that begins a word starts a comment.
-fn words_before_comment(content: Str) -> List<Text> {
-  var words = List<Text>()
-  for word in unicode.words(content) {
-    if word.starts_with("#") { break }
-    words.push(word)
+// Returns what comes before a line's comment, and then the comment with its #. A # inside a word is
+// a sharp, so only one that begins a word starts a comment.
+fn cut_comment(content: Str) -> (Str, Str) {
+  var begins_word = true
+  for (at, char) in unicode.char_indices(content) {
+    if begins_word and char == '#' { return (content[..at], content[at..]) }
+    begins_word = char.is_space()
   }
 
-  words
+  (content, "")
 }
 
-fn first_odd_char(words: [Text]) -> Char? {
+// Whether a comment is more likely the rest of the word before it, parted from it by a space.
+fn looks_like_sharp(word: Str, comment: Str) -> Bool {
+  word.bytes.last() is some('A'..='G')
+    and (unicode.trim(comment) == "#" or comment.starts_with("#-") or comment.starts_with("#="))
+}
+
+fn first_odd_char(words: [Str]) -> Char? {
   for word in words {
     for char in word.chars {
       if char is not ' '..='~' | '♯' | '♭' { return char }
@@ -119,13 +133,13 @@ fn first_odd_char(words: [Text]) -> Char? {
   none
 }
 
-fn parse_reference(words: [Text]) -> Reference {
+fn parse_reference(words: [Str]) -> Reference {
   [name, number] = words else fail Problem.bad_pitch
   frequency = number.to_float() else fail Problem.bad_pitch
   Reference { note: parse_note(name), hertz: Hertz.of(frequency) else fail Problem.bad_pitch }
 }
 
-fn parse_wishes(line: Int, kind: Kind, words: [Text]) -> List<Wish> {
+fn parse_wishes(line: Int, kind: Kind, words: [Str]) -> List<Wish> {
   found = words.flat_map(word => parse_chain(line, kind, word))
   match kind {
     :pure => if found.is_empty() { fail Problem.nothing_pure }

@@ -309,6 +309,31 @@ test "the kind of space changes neither what's read nor why it's refused" (
   expect outcome(with_other_spaces(text, space)) == outcome(text)
 }
 
+test "a comment that looks like a sharp is refused, and the whole word before it is named" {
+  comment = each("#", "# \t\u{a0}", "#-", "#-----", "#=", "#=5/4 # low")
+  expect problem_in("pure F-A E-A-C  {comment}") == :stray_sharp("E-A-C")
+}
+
+test "any other comment stays a comment" {
+  comment =
+    each("# D-F#", "##", "# -", "# =", "#Vallotti", "#–F", "#\u{200b}", "# \u{feff}", "# C #")
+  expect summary("pure A-C {comment}") == "1 pure A-C=6/5"
+}
+
+test "a # is only taken for a sharp after a note's letter" {
+  line = each("", "pure A-C#", "pure F-Bb", "pure F-B♭", "pure A-C=6/5", "pitch A 415")
+  expect outcome("{line} {each("#", "#-F", "#=")}") == outcome(line)
+}
+
+test problem_in {
+  "pure C-D #"           => :needs_ratio("C-D")
+  "pure C #-F"           => :not_an_interval("C")
+  "pure C-H A-C #"       => :not_a_note("H")
+  "equal A-C #-F"        => :nothing_to_share
+  "pitch C # 277"        => :bad_pitch
+  "pure A-C #\npure C-H" => :stray_sharp("A-C")
+}
+
 // Each line has its sharp where nothing, a ratio or more of the chain follows it. One that's
 // followed by another word can't be told from a comment.
 test "a space before a sharp never gives another tuning" (space: u8, end: LineEnd) {
