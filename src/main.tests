@@ -75,6 +75,15 @@ test "two sheets that were saved by a word processor can be joined" with scenari
   })
 }
 
+test "a comment that was saved as Windows-1252 is still a comment" with scenarios {
+  with_tool(() => {
+    line = concat(["pure C-G # caf", [0xe9]])
+    expect run_command("", input: line) == run_command("", input: "pure C-G")
+    expect run_command("", input: concat([line, "\npitch A 415"]))
+      == run_command("", input: "pure C-G\npitch A 415")
+  })
+}
+
 fn refusal(message: Str) -> CommandResult {
   CommandResult { exit_code: 2, stderr: "temper: {message}\n" }
 }
