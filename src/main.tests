@@ -84,6 +84,56 @@ test "a comment that was saved as Windows-1252 is still a comment" with scenario
   })
 }
 
+const line_ends: List<Text> = [
+  "\n",
+  "\r\n",
+  "\r",
+  "\u{b}",
+  "\u{c}",
+  "\u{85}",
+  "\u{2028}",
+  "\u{2029}",
+]
+
+type EndIndex = Int where 0 <= it < 8
+
+// Part of a comment. The last two are what's left of a line end that has lost a byte.
+type Piece = byte(u8) | char(Char) | head(EndIndex) | tail(EndIndex)
+
+// Joins the pieces, but for any that would end the line.
+fn comment_of(pieces: [Piece]) -> List<u8> {
+  var comment = List<u8>()
+  for piece in pieces {
+    longer = match piece {
+      :byte(byte) => concat([comment, [byte]])
+      :char(char) => concat([comment, "{char}"])
+      :head(end) => concat([comment, line_ends[end].bytes[..line_ends[end].size - 1]])
+      :tail(end) => concat([comment, line_ends[end].bytes[1..]])
+    }
+
+    if not line_ends.any(end => longer.contains(end)) { comment = longer }
+  }
+
+  comment
+}
+
+// Rule 13. No comment here can look like a sharp.
+test "whatever bytes the comments hold, a tuning, a circle or a mistake stays the same" (
+  comments: [(List<Piece>, EndIndex); 4],
+) with scenarios {
+  last_line = each("pure C-E #:", "pure C-E-G#-C #:", "pure C-H #")
+  var plain = List<u8>(), commented = List<u8>()
+  for at, line in ["#", "equal C-G D-A C-F-Bb #", "pitch A 415 #", last_line] {
+    (pieces, end) = comments[at]
+    plain.extend("{line}\n")
+    commented.append(concat([line, comment_of(pieces), line_ends[end]]))
+  }
+
+  with_tool(() => {
+    expect run_command("--meter", input: commented) == run_command("--meter", input: plain)
+  })
+}
+
 fn refusal(message: Str) -> CommandResult {
   CommandResult { exit_code: 2, stderr: "temper: {message}\n" }
 }
