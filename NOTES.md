@@ -45,8 +45,9 @@ None.
 - A tab, and every character that Unicode classes as a space separator (Zs), counts as a plain
   space, also before the `#` of a comment. Byte order marks at the very start of a line are ignored.
 - If the words of a refused line, before its comment, hold any character but printable ASCII, ♯ and
-  ♭, the message ends by naming the first, in at least four capital hex digits. A comment may hold
-  anything.
+  ♭, the message ends by naming the first, in at least four capital hex digits.
+- A byte that isn't UTF-8 is never a space or a line end, and never hides a line end. Outside a
+  comment it's that line's mistake, ahead of any other, and the message names no character.
 - A comment that looks like a sharp is a line's mistake only if it has no other.
 - Wishes that repeat or follow from others are accepted.
 - If there are several circles, one is shown, of those that close earliest in the sheet. It needn't

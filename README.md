@@ -35,6 +35,8 @@ Put your wishes in a text file, or send them to standard input. This is quarter-
 - A `#` at the start of a word begins a comment, so put no space before a sharp. A line is refused
   if its last word ends in a capital from A to G, and its comment is `#` with only spaces after it,
   or begins `#-` or `#=`. That's as far as the check goes: `pure A-C # D-F#` is A-C and a comment.
+- Wishes are UTF-8 text, but a comment may hold any bytes, such as an accent saved as Windows-1252.
+  Outside a comment, a byte that isn't UTF-8 is refused, with its line's number.
 - You can paste wishes from a document, or join saved sheets that each end their last line. No-break
   spaces, thin spaces and their like count as plain ones. A zero-width space, or an en dash for `-`,
   is refused, and the message ends by naming it, as in `(the line has U+2013)`.

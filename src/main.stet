@@ -70,8 +70,7 @@ fn main() -> u8 {
     return complain(bad_input, "{e}")
   }
 
-  text = bytes.utf8() else return complain(bad_input, "the wishes aren't UTF-8 text")
-  plan = sheet.parse(text) catch mistake { return complain(bad_input, mistake.message()) }
+  plan = sheet.parse(bytes) catch mistake { return complain(bad_input, mistake.message()) }
 
   (exit_code, output) = answer(plan, options)
   finish(exit_code, output)

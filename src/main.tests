@@ -141,7 +141,7 @@ fn refusal(message: Str) -> CommandResult {
 test "input that can't be used exits with 2" with scenarios {
   with_tool(() => {
     expect run_command("x") == refusal("\"x\": no such file or folder")
-    expect run_command("", input: [0xff]) == refusal("the wishes aren't UTF-8 text")
+    expect run_command("", input: [0xff]) == refusal("line 1: the wishes aren't UTF-8 text")
     expect run_command("", input: "pure C-G\npure C-H")
       == refusal("line 2: 'H' isn't a note, such as C, F# or Bb")
     expect run_command("meantone meantone").exit_code == 2

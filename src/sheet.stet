@@ -29,6 +29,7 @@ pub fn Mistake.message(self) -> Text {
 }
 
 pub type Problem =
+  | not_utf8
   | unknown_word(Text)
   | not_a_note(Text)
   | not_an_interval(Text)
@@ -44,6 +45,7 @@ pub type Problem =
 
 fn Problem.message(self) -> Text {
   match self {
+    :not_utf8 => "the wishes aren't UTF-8 text"
     :unknown_word(word) => "a line begins with pure, equal or pitch, and not with '{word}'"
     :not_a_note(word) => "'{word}' isn't a note, such as C, F# or Bb"
     :not_an_interval(word) => "'{word}' isn't an interval, such as C-G or C-D=9/8"
@@ -62,11 +64,17 @@ fn Problem.message(self) -> Text {
   }
 }
 
-pub fn parse(text: Str) -> Sheet {
+pub fn parse(bytes: [u8]) -> Sheet {
   var reference: Reference? = none, all_wishes = List<Wish>()
-  for index, content in split_lines(text) {
+  for index, content in split_lines(bytes) {
     line = index + 1
-    (body, comment) = cut_comment(without_byte_order_marks(content))
+    unmarked = without_byte_order_marks(content)
+    text = unmarked.utf8_lossy()
+    (body, comment) = cut_comment(text)
+
+    // Decoding changes just the bytes that aren't UTF-8, which only a comment may hold.
+    if not unmarked.starts_with(body) { fail Mistake { line, problem: :not_utf8, odd_char: none } }
+
     words = unicode.words(body)
     [keyword, ..] = words else continue
     {
@@ -91,17 +99,31 @@ pub fn parse(text: Str) -> Sheet {
 
 // Splits at every line end that Unicode has. `lines` knows only LF and CR LF, which would let a
 // comment run on over wishes that her editor shows on later lines.
-fn split_lines(text: Str) -> List<Str> {
-  text.lines().flat_map(line => unicode.split_where(line, is_line_end))
+fn split_lines(bytes: [u8]) -> List<[u8]> {
+  var lines = List<[u8]>(), start = 0, at = 0
+  while at < bytes.size {
+    // Trying every byte means that a broken character can't hide a line end that follows it.
+    if bytes.decode_char(at) is some((char, size)) and is_line_end(char) {
+      lines.push(bytes[start..at])
+      at += if bytes[at..].starts_with("\r\n") { 2 } else { size }
+      start = at
+    } else {
+      at += 1
+    }
+  }
+
+  lines.push(bytes[start..])
+  lines
 }
 
 fn is_line_end(char: Char) -> Bool {
-  char is '\r' | '\u{b}' | '\u{c}' | '\u{85}' | '\u{2028}' | '\u{2029}'
+  char is '\n' | '\r' | '\u{b}' | '\u{c}' | '\u{85}' | '\u{2028}' | '\u{2029}'
 }
 
 // A saved sheet may begin with a mark, so where sheets were joined, any line may.
-fn without_byte_order_marks(content: Str) -> Str {
-  (_, rest) = unicode.split_prefix_where(content, char => char == '\u{feff}')
+fn without_byte_order_marks(content: [u8]) -> [u8] {
+  var rest = content
+  while rest.strip_prefix("\u{feff}") is some(after) { rest = after }
   rest
 }
 

@@ -1,7 +1,7 @@
 import unicode
 import ./model
 
-fn summary(text: Str) -> Text {
+fn summary(text: [u8]) -> Text {
   parse(text).wishes.map(wish => "{wish.line} {wish.kind.name} {wish.label()}").join(", ")
 }
 
@@ -250,7 +250,7 @@ test "a pitch is one note and a frequency that can be heard" {
   expect problem_in("pitch {rest}") == :bad_pitch
 }
 
-fn outcome(text: Str) -> Text {
+fn outcome(text: [u8]) -> Text {
   plan = parse(text) catch mistake { return mistake.message() }
   "{plan.reference} {summary(text)}"
 }
@@ -268,6 +268,7 @@ test ending_for {
   "pure C–G"                        => " (the line has U+2013)"
   "pitch B♭ 466\u{200b}"            => " (the line has U+200B)"
   "pure C-H é F–A"                  => " (the line has U+00E9)"
+  "pure C-G \u{fffd}"               => " (the line has U+FFFD)"
   "pure C-G 🎵"                     => " (the line has U+1F3B5)"
   "pitch A 440\npitch \u{410} 440"  => " (the line has U+0410)"
   " \u{feff}pure C-G"               => " (the line has U+FEFF)"
@@ -350,6 +351,56 @@ test "a space before a sharp never gives another tuning" (space: u8, end: LineEn
         }
       }
     }
+  }
+}
+
+// Windows-1252's é, … and no-break space, characters that are cut short, an overlong LF, a
+// surrogate, and UTF-16's byte order mark.
+const not_utf8: List<List<u8>> = [
+  [0xe9],
+  [0x85],
+  [0xa0],
+  [0xc2],
+  [0xe2, 0x80],
+  [0xef, 0xbf],
+  [0xf0, 0x9f, 0x8e],
+  [0xc0, 0x8a],
+  [0xed, 0xa0, 0x80],
+  [0xff, 0xfe],
+]
+
+test "outside a comment, a byte that isn't UTF-8 is its line's first mistake, and the whole message" {
+  (before, after) = each(
+    ("", ""),
+    ("\u{feff}", "pure C-G"),
+    ("pure C-G ", "# low"),
+    ("pure C-F#", " # low"),
+    ("pure C–H ", " A-C #"),
+    ("pitch A 440 \u{fffd}", "\npure C-H"),
+  )
+
+  for bad in not_utf8 {
+    expect outcome(concat(["pitch A 415 #", bad, "\n", before, bad, after]))
+      == "line 2: the wishes aren't UTF-8 text"
+  }
+}
+
+test "a mistake on an earlier line comes before a byte that isn't UTF-8" {
+  first_line = each("pure C-H\n", "pure A-C #\n")
+  expect outcome(concat([first_line, [0xe9]])) == outcome(first_line)
+}
+
+test "a byte that isn't UTF-8 neither ends a line nor hides its end" {
+  end = each(LineEnd.all).characters
+  for bad in not_utf8 {
+    expect summary(concat(["#", bad, "pure C-E", bad, end, "pure C-G"])) == "2 pure C-G=3/2"
+  }
+}
+
+test "a byte that isn't UTF-8 is no space, and doesn't hide a sharp" {
+  for bad in not_utf8 {
+    expect summary(concat(["pure A-C #", bad])) == "1 pure A-C=6/5"
+    expect outcome(concat(["pure A-C #-", bad])) == outcome("pure A-C #")
   }
 }
 
