@@ -154,8 +154,15 @@ tuning *grants* your wishes if they all hold in it, as src/meaning.stet sets dow
 - Some fifth is listed as the worst unless all the fixed ones are pure. Those listed are exactly as
   far from pure as each other, and no exact tie is left out. The same goes for each kind of third.
   That they're the furthest from pure is only tested.
-- For a warning, each note is compared with the nearest one to its right that it's tied to. Which of
-  the two is higher is only tested.
+
+**The warnings**
+- An `equal` line is picked for a warning just if two of its intervals have semitones that differ and
+  add up to twelve. It's picked once, in the sheet's order, with its first interval that has such a
+  partner before it, and that one's earliest partner.
+- To find crossed notes, each is compared with the nearest one to its right that it's tied to. Which
+  of the two is higher is only tested.
+- The warning about the pitch is only tested. So is that the report, `--beats` and `--meter` give the
+  same warnings, and that a warning changes no figure.
 
 **The circle**
 - A circle is found, and the command chooses exit code 1 and not 0, just if the wishes can't all
@@ -189,6 +196,7 @@ tuning *grants* your wishes if they all hold in it, as src/meaning.stet sets dow
 **Only tested, for all of the above**
 - Reading your wishes and your pitch, holding each step of a chain to the half-semitone limit, and
   handing what was read to the solver.
+- That a comment changes nothing, whatever bytes it holds, unless it's refused as a likely sharp.
 - The usual ratios, which keys make a fifth or a third, and the names of the commas.
 - Every figure in cents or Hz, with its sign and rounding, and which of two ratios is larger.
 - Printing: turning each result into text, the order of each list, and putting each result on the

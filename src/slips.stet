@@ -1,5 +1,5 @@
 // Warnings about what a sheet says, but she may not have meant. It's still solved as written.
-import ./keyboard { Note, note_name }
+import ./keyboard { Interval, Note, note_name }
 import ./sheet { Reference, concert_pitch }
 import ./wishes { Wish }
 
@@ -30,15 +30,77 @@ pub fn mix_warnings(list: [Wish]) -> Text {
   text
 }
 
-// The positions of two wishes on one `equal` line, such as a fifth and a fourth, whose semitones
-// differ and make an octave.
+// The positions of two wishes that a warning names.
 data Mix { first: Size, second: Size }
+
+// Two wishes are on one `equal` line, and their semitones differ and add up to twelve.
+spec fn is_mix(first: Wish, second: Wish) -> Bool {
+  (a, b) = (first.aim.interval.semitones(), second.aim.interval.semitones())
+  first.shares_error_with(second) and a != b and a + b == 12
+}
+
+// No mix on this one's line ends sooner, and none that ends with it begins sooner.
+spec fn Mix.is_earliest_in(self, list: [Wish]) -> Bool {
+  @first < @second < list.size
+    and is_mix(list[@first], list[@second])
+    and (every other in 0..@first { not is_mix(list[other], list[@second]) })
+    and every later in 0..@second, earlier in 0..later {
+      if list[later].line == list[@second].line { not is_mix(list[earlier], list[later]) }
+    }
+}
 
 // Returns the earliest mix of each line that has one, in the sheet's order.
 fn mixes(list: [Wish]) -> List<Mix> {
+  claim every mix in result { mix.is_earliest_in(list) }
+  claim every later in 0..result.size, earlier in 0..later {
+    result[earlier].second < result[later].second
+      and list[result[earlier].second].line != list[result[later].second].line
+  }
+
+  claim every second in 0..list.size, first in 0..second {
+    if is_mix(list[first], list[second]) {
+      any mix in result { list[mix.second].line == list[second].line }
+    }
+  }
+
+  // The harm: a line never narrows some fifths and widens others unnoticed, nor any other interval.
+  // If one of its intervals is as large as another that's turned over, turning changed nothing.
+  claim every up in list, down in list {
+    turned = Interval { from: down.aim.interval.to, to: down.aim.interval.from }
+    if up.shares_error_with(down) and turned.semitones() == up.aim.interval.semitones() {
+      turned.semitones() == down.aim.interval.semitones()
+        or any mix in result { list[mix.second].line == down.line }
+    }
+  }
+
   var found = List<Mix>(), mixed_lines = Set<Int>()
   var earliest = Map<(Int, Note), Size>()  // where each line first has each number of semitones
   for at, wish in list {
+    invariant every mix in found {
+      mix.second < at and mix.is_earliest_in(list) and mixed_lines.has(list[mix.second].line)
+    }
+
+    invariant every line in mixed_lines {
+      any mix in found { list[mix.second].line == line }
+    }
+
+    invariant every second in 0..at, first in 0..second {
+      if is_mix(list[first], list[second]) { mixed_lines.has(list[second].line) }
+    }
+
+    invariant every key, first in earliest {
+      first < at
+        and list[first].kind == :equal
+        and key == (list[first].line, list[first].aim.interval.semitones())
+    }
+
+    invariant every done in 0..at {
+      size = list[done].aim.interval.semitones()
+      if list[done].kind == :equal and size % 6 != 0 and not mixed_lines.has(list[done].line) {
+        earliest.get((list[done].line, size)) is some(first) and first <= done
+      }
+    }
+
     semitones = wish.aim.interval.semitones()
     turned = (12 - semitones) % 12
     if wish.kind != :equal or turned == semitones or mixed_lines.has(wish.line) { continue }
