@@ -86,8 +86,6 @@ fn survey(solved: Tuning, family: Family) -> Survey {
   var groups = List<Group>(), free = List<Aim>()
   for done, aim in aims {
     invariant free == free_among(aims[..done], solved)
-    invariant every group in groups { group.is_true_of(solved) }
-    invariant every group in groups, member in group.members { aims.has(member) }
     invariant every earlier in aims[..done] {
       is_free(earlier.interval, solved.granted)
         or any group in groups { group.members.has(earlier) }

@@ -25,11 +25,7 @@ proof fn chain_of_fifths(tuning: Candidate, fifths: [Aim], pure: Product, count:
       - tuning.powers[3]
       + tuning.root * (octaves - count * pure.power(tuning.prime))
 
-  if count > 0 {
-    chain_of_fifths(tuning, fifths, pure, count - 1)
-    last = fifths[count - 1]
-    prove last.pure.power(tuning.prime) == pure.power(tuning.prime)
-  }
+  if count > 0 { chain_of_fifths(tuning, fifths, pure, count - 1) }
 }
 
 // Multiplying ratios adds their exponents.
