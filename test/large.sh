@@ -25,6 +25,19 @@ test "$code" = 1
 test "$(grep -c '^  line' out)" = 3
 grep -qF 'G#-C=5/4 on line 100002' out
 
+# Every line gets a warning, and the last has its only fourth after 100,000 fifths.
+{ repeat 50000 'equal C-G C-F'; printf 'equal'; repeat 100000 ' D-A' | tr -d '\n'; echo ' E-A'; } > sheet
+for option in '' --beats --meter; do
+  timeout 60 "$PROGRAM" $option sheet > out
+  test "$(grep -c '^Warning: line' out)" = 50001
+  grep -qF 'line 50001 mixes D-A with E-A.' out
+done
+
+# One comment has five million bytes that aren't UTF-8.
+{ printf 'pure C-G #'; head -c 5000000 /dev/zero | LC_ALL=C tr '\0' '\351'; printf '\npitch A 415'; } > sheet
+timeout 60 "$PROGRAM" sheet > out
+grep -qF 'A is 415 Hz.' out
+
 # A search found these lines, which give exponents a denominator of 1,697. Every ratio is within a
 # float's rounding of equal temperament, so each ranking has to be multiplied out in full. The worst
 # intervals were checked with 60-digit logarithms.
