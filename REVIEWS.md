@@ -84,3 +84,9 @@ None of these breaks a written rule, and none gives a warning. The five above ar
 Harmless, but a tuner with a calculator may notice: a frequency that's exactly halfway between two
 hundredths can be rounded down, though a beat rate is always rounded up. `pure A-E-B` with
 `pitch A 415` puts B at exactly 466.875 Hz, which is shown as 466.87.
+
+## 2027-01-07: what the owner decided
+
+Nothing above is still open. Fifths that are written downward, and a pitch that's far from its key's,
+now get a warning. A comment that looks like a sharp is refused, and any other may hold any bytes.
+The rest stays as built.
