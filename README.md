@@ -29,9 +29,11 @@ Put your wishes in a text file, or send them to standard input. This is quarter-
 - Fifths are pure at 3/2, fourths at 4/3, thirds at 5/4 and 6/5, and sixths at 5/3 and 8/5. For
   any other interval or ratio, write it, as in `C-D=9/8` or `C-Eb=7/6`.
 - A ratio has to be less than half a semitone (50 cents) from the equal-tempered step between its
-  keys. So a slip such as `C-E=6/5` is refused, and so is `C-E-G=6/5`.
+  keys, so a slip such as `C-E=6/5` is refused. An interval that only follows from your wishes may
+  come out any size.
 - A ratio at the end of a chain is for **every** step of it, so `C-D-E=9/8` is `C-D=9/8 D-E=9/8`.
-  To give it to one step, write that step apart, as in `C-E E-G=6/5`.
+  `C-E-G=6/5` is refused, and the message names the first step that doesn't fit. To give a ratio to
+  one step, write that step apart, as in `C-E E-G=6/5`.
 - A `#` at the start of a word begins a comment, so put no space before a sharp. A line is refused
   if its last word ends in a capital from A to G, and its comment is `#` with only spaces after it,
   or begins `#-` or `#=`. That's as far as the check goes: `pure A-C # D-F#` is A-C and a comment.
@@ -55,9 +57,13 @@ amount that each `equal` line came to, and the worst intervals. Fifths and third
 against 3/2, 5/4 and 6/5 there, so a third that you made pure at 7/6 is shown as narrow, and may be
 listed as the worst. Only the amount for an `equal` line is measured from your own ratios.
 
-A note that your wishes don't fix is marked `free`, and gets no pitch (try examples/unfinished.txt).
+The note whose pitch is given is the *reference*. A note is marked `free`, and gets no pitch, if
+your wishes don't fix its distance from the reference (try examples/unfinished.txt). If they do tie
+it to a lower free note, it's shown as a multiple of that note.
+
 If your wishes can't all hold, you get the circle of those that are to blame, and how far it is from
-closing (try examples/impossible.txt).
+closing (try examples/impossible.txt). If there are several circles, you get one of those that close
+earliest in the sheet, which needn't be the shortest.
 
 The exit code is 0 for a tuning, even with free notes, 1 for a circle, 2 for input that can't be
 read, and 3 if the output couldn't be written. A pipe that's closed early, as by `head`, gives 141.
@@ -72,12 +78,13 @@ output of `--beats` and `--meter`. A circle or a refused sheet gets none. They c
     Warning: line 1 mixes C-G with C-F. Intervals go up, so narrowing C-F widens F-C.
     Warning: C# isn't higher than the C to its left.
 
-- Your pitch is half an octave or more from that key's in equal temperament at A = 440. A C fork's
-  523.3 suits a four-foot rank, but gives twice the beat rates that you'd want at middle C.
+- Your pitch is half an octave or more from that key's unrounded frequency in equal temperament at
+  A = 440, as Eb is at exactly 220 or 440. That's judged to about 15 digits. A C fork's 523.3 suits
+  a four-foot rank, but gives twice the beat rates that you'd want at middle C.
 - An `equal` line has two intervals whose semitones differ and add up to twelve, such as a fifth and
-  a fourth. For the fifths below C, write `Eb-Bb-F-C`, and not `C-F-Bb-Eb`. Each line is warned of
-  once.
-- Your wishes make two notes meet or cross.
+  a fourth. For the fifths below C, write `Eb-Bb-F-C`, and not `C-F-Bb-Eb`. Such a line is warned of
+  once, whatever its ratios, and even if its error is free or nothing.
+- Your wishes make two notes meet or cross, however slightly.
 
 ## The tuner's sheet
 

@@ -117,7 +117,7 @@ fn comment_of(pieces: [Piece]) -> List<u8> {
   comment
 }
 
-// Rule 13. No comment here can look like a sharp.
+// Rule 7. No comment here can look like a sharp.
 test "whatever bytes the comments hold, a tuning, a circle or a mistake stays the same" (
   comments: [(List<Piece>, EndIndex); 4],
 ) with scenarios {
@@ -306,7 +306,7 @@ fn warning_blocks(output: Str) -> List<Text> {
     .map(block => "{block.trim()}\n")
 }
 
-// Rule 12.
+// Rule 10.
 test "the report, --beats and --meter have the same block of warnings" (
   lines: [model.Line; 8],
   reference: sheet.Reference,

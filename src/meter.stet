@@ -48,13 +48,13 @@ fn with_sign(cents: F64) -> Text {
   if size == "0.00" { size } else if cents > 0.0 { "+{size}" } else { "-{size}" }
 }
 
-// `anchor` is the note whose pitch is given. Rule 11: the offsets never see its frequency.
+// `anchor` is the note whose pitch is given. Rule 9: the offsets never see its frequency.
 fn row_of(solved: Tuning, anchor: Note, note: Note) -> Row {
   // Rule 4: there's an offset just if the wishes fix both the note and A.
   claim (result is :free) == not is_tied(anchor, note, solved)
   claim (result is :offset(_)) == (is_tied(anchor, note, solved) and is_tied(anchor, 9, solved))
 
-  // Rule 10, before any rounding.
+  // Rule 9, before any rounding.
   claim if result is :offset(ratio) { gives_pitch(ratio, note, solved.granted) }
   claim if note == 9 and result is :offset(ratio) { ratio.is_one() }
 

@@ -338,7 +338,7 @@ test "each line is as in the model" (lines: [model.Line; 6], anchor: Note, fifth
   }
 }
 
-// Rule 10.
+// Rule 9.
 test "a meter that's set as shown gives the tuning in the report" (
   lines: [model.Line; 6],
   anchor: Note,
@@ -362,7 +362,7 @@ test "a meter that's set as shown gives the tuning in the report" (
   }
 }
 
-// Rule 11.
+// Rule 9.
 test "the frequency on the pitch line changes only the first line and its own warning" (
   lines: [model.Line; 6],
   anchor: Note,

@@ -29,7 +29,7 @@ pub type Beats =
 // beats are the same in both orders.
 pub data Pair { from: Note, to: Note, ratio: Harmonics, beats: Beats }
 
-// Neither note is free, and (rule 9) the pair is pure just if it's exactly at its ratio.
+// Neither note is free, and (rule 3) the pair is pure just if it's exactly at its ratio.
 pub spec fn Pair.is_true_of(self, solved: Tuning, reference: Reference) -> Bool {
   keys = Interval { from: min(@from, @to), to: max(@from, @to) }
   aim = Aim { interval: keys, pure: Product.of(@ratio.numerator, @ratio.denominator) }

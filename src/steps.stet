@@ -58,7 +58,7 @@ fn steps_for(solved: Tuning, reference: Reference) -> List<Step> {
       == if is_tied(reference.note, note, solved) { 1 } else { 0 }
   }
 
-  // Rules 8 and 9: a step and its checks use only notes that are set, and tell the truth on purity.
+  // Rules 3 and 8: a step and its checks use only notes that are set, and tell the truth on purity.
   claim is_workable(result)
   claim every step in result, pair: Pair {
     if step.listens_to(pair) { pair.is_true_of(solved, reference) }
