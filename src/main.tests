@@ -1,5 +1,5 @@
 // These tests run the real main on a simulated machine.
-import server/scenarios { CommandResult, run_command, start_command }
+import server/scenarios { CommandResult, run_command, start_command, write_file }
 import ./keyboard
 import ./model
 import ./slips
@@ -29,6 +29,136 @@ test "free notes aren't a failure" with scenarios {
   })
 }
 
+test "if C is free, the report is from the reference, and ranks no free interval" with scenarios {
+  with_tool(() => {
+    write_file("wishes.txt", "pure C-G D-A-E\npitch E 330\n")
+    result = run_command("wishes.txt")
+    expect result.exit_code == 0 and result.stderr == ""
+    expect result.stdout == """
+      E is 330 Hz. Exact forms and cents are from E.
+
+      Note  Exact form               Cents      Hz
+      C     free
+      C#    free
+      D     2^3 * 3^-2             -203.91  293.33
+      Eb    free
+      E     1                         0.00  330.00
+      F     free
+      F#    free
+      G     free, at C * 2^-1 * 3
+      G#    free
+      A     2^2 * 3^-1              498.04  440.00
+      Bb    free
+      B     free
+
+      Free, since the wishes don't tie them to E: C C# Eb F F# G G# Bb B
+
+      Cents from pure, where + is wide and - is narrow:
+
+      From  Fifth  Major third  Minor third
+      Eb     free         free         free
+      Bb     free         free         free
+      F      free         free         free
+      C      pure         free         free
+      G      free         free         free
+      D      pure         free         free
+      A      pure         free         free
+      E      free         free         free
+      B      free         free         free
+      F#     free         free         free
+      C#     free         free         free
+      G#     free         free         free
+
+      Twelve fifths make exactly seven octaves, so together they're
+      23.46 cents narrow (the Pythagorean comma). Each one's part of that:
+        pure:
+          C-G D-A A-E
+        free, but together 23.46 cents narrow (the Pythagorean comma):
+          Eb-Bb Bb-F F-C G-D E-B B-F# F#-C# C#-G# G#-Eb
+
+      The worst intervals, of those that aren't free:
+        none
+
+      """
+  })
+}
+
+test "the report tells wide, narrow, tiny, shared and free errors apart" with scenarios {
+  with_tool(() => {
+    input = """
+      pure C-G=40/27 A-E=243/160 G-D=3000000001/2000000000
+      equal F-A-C#-F
+      equal Eb-Bb B-F#
+      pitch A 415
+
+      """
+
+    result = run_command("", input: input)
+    expect result.exit_code == 0 and result.stderr == ""
+    expect result.stdout == """
+      A is 415 Hz. Exact forms and cents are from A.
+
+      Note  Exact form                                         Cents      Hz
+      C     free
+      C#    2^(-2/3)                                         -800.00  261.43
+      D     free, at C * 2^-8 * 3^-3 * 5^-8 * 7589 * 395309
+      Eb    free
+      E     2^-6 * 3^5 * 5^-1                                -476.54  315.14
+      F     2^(-1/3)                                         -400.00  329.39
+      F#    free
+      G     free, at C * 2^3 * 3^-3 * 5
+      G#    free
+      A     1                                                   0.00  415.00
+      Bb    free
+      B     free
+
+      Free, since the wishes don't tie them to A: C D Eb F# G G# Bb B
+
+      Cents from pure, where + is wide and - is narrow:
+
+      From   Fifth  Major third  Minor third
+      Eb      free         free         free
+      Bb      free         free         free
+      F       free       +13.69         free
+      C     -21.51         free         free
+      G      <0.01         free         free
+      D       free         free         free
+      A     +21.51       +13.69         free
+      E       free         free         free
+      B       free         free         free
+      F#      free         free         free
+      C#      free       +13.69        +7.82
+      G#      free         free         free
+
+      Twelve fifths make exactly seven octaves, so together they're
+      23.46 cents narrow (the Pythagorean comma). Each one's part of that:
+        21.51 cents narrow (the syntonic comma):
+          C-G
+        21.51 cents wide (the syntonic comma):
+          A-E
+        under 0.01 cents off (a factor of 2^-9 * 3^-1 * 5^-9 * 7589 * 395309):
+          G-D
+        free, but together 23.46 cents narrow (a factor of 2^28 * 3^-11 * 5^9 * 7589^-1 * 395309^-1):
+          Eb-Bb Bb-F F-C D-A E-B B-F# F#-C# C#-G# G#-Eb
+
+      The errors that you asked to share:
+        line 2: each 13.69 cents wide (1/3 of the diesis)
+        line 3: free
+
+      The worst intervals, of those that aren't free:
+        Fifth, 21.51 cents narrow (the syntonic comma):
+          C-G
+        Fifth, 21.51 cents wide (the syntonic comma):
+          A-E
+        Major third, 13.69 cents wide (1/3 of the diesis):
+          F-A A-C# C#-F
+        Minor third, 7.82 cents wide (1/3 of the Pythagorean comma):
+          C#-E
+
+      """
+  })
+}
+
 test "wishes that can't all hold give no tuning, and exit with 1" with scenarios {
   with_tool(() => {
     result = run_command("", input: "pure F-C-G-D-A-E\npure C-E\n")
@@ -44,6 +174,26 @@ test "wishes that can't all hold give no tuning, and exit with 1" with scenarios
 
       If the others hold, C-E=5/4 on line 2 misses being pure.
       Compared with that, it's 21.51 cents wide (the syntonic comma).
+      Giving up any one of them breaks this circle.
+
+      """
+  })
+}
+
+test "a circle is in her own spelling, and may need part of an equal line" with scenarios {
+  with_tool(() => {
+    result = run_command("", input: "pure Db-F-A\nequal Db-F A-Db\npure C-G\n")
+    expect result.exit_code == 1 and result.stderr == ""
+    expect result.stdout == """
+      These wishes form a circle, and can't all hold:
+
+        line 1  pure   Db-F=5/4
+        line 1  pure   F-A=5/4
+        line 2  equal  Db-F=5/4
+        line 2  equal  A-Db=5/4
+
+      If the others hold, A-Db=5/4 on line 2 misses its share of the error.
+      Compared with that, it's 41.06 cents wide (the diesis).
       Giving up any one of them breaks this circle.
 
       """
@@ -145,6 +295,22 @@ test "input that can't be used exits with 2" with scenarios {
     expect run_command("", input: "pure C-G\npure C-H")
       == refusal("line 2: 'H' isn't a note, such as C, F# or Bb")
     expect run_command("meantone meantone").exit_code == 2
+  })
+}
+
+test "a missing file is refused, even if there are wishes on standard input" with scenarios {
+  with_tool(() => {
+    expect run_command("--meter missing.txt", input: "pure C-G\n")
+      == refusal("\"missing.txt\": no such file or folder")
+  })
+}
+
+test "only the first mistake is told, and every kind of line end counts" with scenarios {
+  with_tool(() => {
+    expect run_command("", input: "# plan\r\n\rpure C-G\u{85}pure G#-Ab\npure C-H\n")
+      == refusal("line 4: G#-Ab names one key twice, and octaves are always pure")
+    expect run_command("", input: "pure E-F# C-G #\n")
+      == refusal("line 1: E-F# has several pure ratios, so say which, as in C-D=9/8")
   })
 }
 
@@ -252,6 +418,41 @@ test "--beats prints the tuner's sheet in place of the report" with scenarios {
     expect result.stdout.contains("\n\nSet A to 415.00 Hz\nSet F from A, 5/4: pure\n")
     expect run_command("meantone --beats") == result
     expect run_command("--beats", input: meantone) == result
+  })
+}
+
+test "--beats reads Kirnberger III from -, with mixed line ends and signs" with scenarios {
+  with_tool(() => {
+    input = "# Kirnberger III\requal C-G-D-A-E\u{2028}pure C-E E-B-F♯ # sharps\r\n"
+      + "pure D♭-A♭-E♭-B♭-F-C\u{c}pitch C 256"
+    result = run_command("--beats -", input: input)
+    expect result.exit_code == 0 and result.stderr == ""
+    expect result.stdout == """
+      Notes are in the octave from middle C. Beats are per second.
+
+      Set C to 256.00 Hz
+      Set F from C, 4/3: pure
+      Set Bb from F, 4/3: pure
+      Set Eb from Bb, 3/2: pure
+      Set G# from Eb, 4/3: pure
+      Set C# from G#, 3/2: pure
+      Set E from C, 5/4: pure
+      Set B from E, 3/2: pure
+      Set F# from B, 4/3: pure
+        check with C#, 4/3: 1.22 beats (wide)
+      Set G from C, 3/2: lower to 2.38 beats (narrow)
+        check with E, 6/5: 5.95 beats (narrow)
+        check with B, 5/4: 5.95 beats (wide)
+      Set D from G, 4/3: lower to 3.56 beats (wide)
+        check with F, 6/5: 10.63 beats (narrow)
+        check with B, 5/3: 8.92 beats (wide)
+        check with F#, 5/4: 8.92 beats (wide)
+      Set A from D, 3/2: lower to 2.66 beats (narrow)
+        check with C, 5/3: 3.98 beats (wide)
+        check with F, 5/4: 5.31 beats (wide)
+        check with E, 4/3: 3.98 beats (wide)
+
+      """
   })
 }
 

@@ -217,6 +217,28 @@ test "if A is free, the meter can't be set, and the warnings still follow" {
     """
 }
 
+test "if A is free, notes that are tied to the reference have no offset" {
+  expect report_of("pure F-C-G A-E\npitch C 523.3\n") == """
+    The meter can't be set. A is free, since the wishes don't tie it to C.
+
+    C   no offset
+    C#       free
+    D        free
+    Eb       free
+    E        free
+    F   no offset
+    F#       free
+    G   no offset
+    G#       free
+    A        free
+    Bb       free
+    B        free
+
+    Warning: C at 523.3 Hz is far from its usual 261.63 Hz in the octave from middle C.
+
+    """
+}
+
 test "fifths that are written downward are solved as fourths, with a warning" {
   expect report_of("equal C-G-D-A-E-B-F#-C#-G# C-F-Bb-Eb\npure C-E\n") == """
     Set the meter to A = 440.00 Hz. Offsets are in cents from equal temperament.
