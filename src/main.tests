@@ -2,6 +2,7 @@
 import server/scenarios { CommandResult, run_command, start_command, write_file }
 import ./keyboard
 import ./model
+import ./reference { Reference }
 import ./slips
 
 const meantone = "equal Eb-Bb-F-C-G-D-A-E-B-F#-C#-G#\npure C-E\npitch A 415\n"
@@ -510,7 +511,7 @@ fn warning_blocks(output: Str) -> List<Text> {
 // Rule 10.
 test "the report, --beats and --meter have the same block of warnings" (
   lines: [model.Line; 8],
-  reference: sheet.Reference,
+  reference: Reference,
 ) {
   wishes = model.sheet_text(model.without_clashes(lines))
   plan = sheet.parse("{wishes}pitch {keyboard.note_name(reference.note)} {reference.hertz}")

@@ -4,8 +4,8 @@ import ./keyboard { Note, note_name }
 import ./meaning { Candidate }
 import ./primes { Product, combine }
 import ./ratio { Ratio }
+import ./reference { Reference }
 import ./scale { is_tied }
-import ./sheet { Reference }
 import ./tuning { Tuning }
 import ./wishes { Wish }
 
@@ -48,17 +48,18 @@ fn with_sign(cents: F64) -> Text {
   if size == "0.00" { size } else if cents > 0.0 { "+{size}" } else { "-{size}" }
 }
 
-// `anchor` is the note whose pitch is given. Rule 9: the offsets never see its frequency.
-fn row_of(solved: Tuning, anchor: Note, note: Note) -> Row {
+// Rule 9: this takes just the reference's note, so the offsets never see its frequency.
+fn row_of(solved: Tuning, reference_note: Note, note: Note) -> Row {
   // Rule 4: there's an offset just if the wishes fix both the note and A.
-  claim (result is :free) == not is_tied(anchor, note, solved)
-  claim (result is :offset(_)) == (is_tied(anchor, note, solved) and is_tied(anchor, 9, solved))
+  claim (result is :free) == not is_tied(reference_note, note, solved)
+  claim (result is :offset(_))
+    == (is_tied(reference_note, note, solved) and is_tied(reference_note, 9, solved))
 
   // Rule 9, before any rounding.
   claim if result is :offset(ratio) { gives_pitch(ratio, note, solved.granted) }
   claim if note == 9 and result is :offset(ratio) { ratio.is_one() }
 
-  if scale.distance(solved, anchor, note) is none { return :free }
+  if scale.distance(solved, reference_note, note) is none { return :free }
 
   from_a = scale.distance(solved, key_of_a, note) else return :no_offset
   :offset(from_a.times(equal_semitones(key_of_a - note)))

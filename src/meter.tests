@@ -1,4 +1,5 @@
 import ./model
+import ./reference { Hertz }
 import ./sheet
 import ./slips
 
@@ -342,14 +343,18 @@ fn with_fifths(lines: [model.Line], count: Int) -> List<model.Line> {
   model.without_clashes(lines + fifths)
 }
 
-test "each line is as in the model" (lines: [model.Line; 6], anchor: Note, fifths: model.Key) {
+test "each line is as in the model" (
+  lines: [model.Line; 6],
+  reference_note: Note,
+  fifths: model.Key,
+) {
   kept = with_fifths(lines, fifths + 1)
   expected = model.solve(model.items(kept)) else panic("the clashes were left out")
-  text = report_of("{model.sheet_text(kept)}pitch {note_name(anchor)} 400")
-  expect text.starts_with("The meter can't be set.") == (expected.cents(anchor, 9) is none)
+  text = report_of("{model.sheet_text(kept)}pitch {note_name(reference_note)} 400")
+  expect text.starts_with("The meter can't be set.") == (expected.cents(reference_note, 9) is none)
 
   for note, cell in cells_of(text) {
-    if expected.cents(anchor, note) is none {
+    if expected.cents(reference_note, note) is none {
       expect cell == "free"
     } else if expected.cents(9, note) is some(up_from_a) {
       offset = up_from_a - 100.0 * F64((note + 3) % 12)
@@ -363,11 +368,11 @@ test "each line is as in the model" (lines: [model.Line; 6], anchor: Note, fifth
 // Rule 9.
 test "a meter that's set as shown gives the tuning in the report" (
   lines: [model.Line; 6],
-  anchor: Note,
-  hertz: sheet.Hertz,
+  reference_note: Note,
+  hertz: Hertz,
 ) {
   wishes = model.sheet_text(with_fifths(lines, 12))
-  plan = sheet.parse("{wishes}pitch {note_name(anchor)} {hertz}")
+  plan = sheet.parse("{wishes}pitch {note_name(reference_note)} {hertz}")
   solved = tuning.solve(plan.wishes)
   text = report(solved, plan.reference)
   table_text = scale.report(solved, plan.reference)
@@ -387,12 +392,12 @@ test "a meter that's set as shown gives the tuning in the report" (
 // Rule 9.
 test "the frequency on the pitch line changes only the first line and its own warning" (
   lines: [model.Line; 6],
-  anchor: Note,
+  reference_note: Note,
   fifths: model.Key,
-  hertz: sheet.Hertz,
+  hertz: Hertz,
 ) {
-  start = "{model.sheet_text(with_fifths(lines, fifths + 1))}pitch {note_name(anchor)}"
-  warning = slips.pitch_warning(Reference { note: anchor, hertz })
+  start = "{model.sheet_text(with_fifths(lines, fifths + 1))}pitch {note_name(reference_note)}"
+  warning = slips.pitch_warning(Reference { note: reference_note, hertz })
 
   // 360 Hz is less than half an octave from every key, so it gets no warning.
   blocks = report_of("{start} 360").split_text("\n\n")

@@ -3,8 +3,8 @@ import ./keyboard { Interval, Note }
 import ./meaning { is_pure }
 import ./primes { Product }
 import ./ratio { lowest_terms }
+import ./reference { Reference }
 import ./scale { is_tied }
-import ./sheet { Reference }
 import ./tuning { Tuning }
 import ./wishes { Aim, Wish }
 

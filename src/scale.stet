@@ -3,7 +3,7 @@ import unicode
 import ./keyboard { Interval, Note, middle_c, note_name }
 import ./meaning { is_distance, is_free }
 import ./ratio { Ratio }
-import ./sheet { Reference }
+import ./reference { Reference }
 import ./slips
 import ./tuning { Tuning }
 
@@ -20,9 +20,8 @@ pub fn report(solved: Tuning, reference: Reference) -> Text {
   }
 
   origin = origin_of(solved, reference)
-  anchor = note_name(reference.note)
-  var text =
-    "{anchor} is {reference.hertz} Hz. Exact forms and cents are from {note_name(origin)}.\n\n"
+  var text = "{note_name(reference.note)} is {reference.hertz} Hz. "
+    + "Exact forms and cents are from {note_name(origin)}.\n\n"
   text += unicode.format_table(rows, [:left, :left, :right, :right])
   text + remarks(solved, reference)
 }
@@ -35,8 +34,8 @@ pub fn remarks(solved: Tuning, reference: Reference) -> Text {
   }
 
   if not free.is_empty() {
-    anchor = note_name(reference.note)
-    text += "\nFree, since the wishes don't tie them to {anchor}: {free.join(" ")}\n"
+    name = note_name(reference.note)
+    text += "\nFree, since the wishes don't tie them to {name}: {free.join(" ")}\n"
   }
 
   text + warnings(solved, reference)

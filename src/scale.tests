@@ -1,4 +1,5 @@
 import ./model
+import ./sheet
 
 fn report_of(text: Str) -> Text {
   plan = sheet.parse(text)
@@ -109,16 +110,19 @@ test "a free note is shown from the lowest note that it's tied to" {
   expect report_of("pure Bb-B=16/15").contains("\nB     free, at Bb * 2^4 * 3^-1 * 5^-1\n")
 }
 
-test "each row is free or has a frequency, as in the model" (lines: [model.Line; 5], anchor: Note) {
+test "each row is free or has a frequency, as in the model" (
+  lines: [model.Line; 5],
+  reference_note: Note,
+) {
   kept = model.without_clashes(lines)
   expected = model.solve(model.items(kept)) else panic("the clashes were left out")
-  rows = report_of("{model.sheet_text(kept)}pitch {note_name(anchor)} 400").lines()
+  rows = report_of("{model.sheet_text(kept)}pitch {note_name(reference_note)} 400").lines()
   for note in 0..12 {
     row = rows[3 + note]
     cells = row.words().list()
     expect cells[0] == note_name(note)
-    if expected.cents(anchor, note) is some(cents) {
-      hertz = (if note < anchor { 200.0 } else { 400.0 }) * F64(2).pow(cents / 1200.0)
+    if expected.cents(reference_note, note) is some(cents) {
+      hertz = (if note < reference_note { 200.0 } else { 400.0 }) * F64(2).pow(cents / 1200.0)
       expect cells.last()?.to_float() is some(shown) and (shown - hertz).abs() < 0.0051
     } else {
       expect cells[1].starts_with("free") and not row.contains(".")
@@ -131,11 +135,14 @@ fn cents_between(expected: model.System, from: Note, to: Note) -> F64? {
   (try expected.cents(from, to)) - if to < from { 1200.0 } else { 0.0 }
 }
 
-test "each exact form reads back as the model's distance" (lines: [model.Line; 7], anchor: Note) {
+test "each exact form reads back as the model's distance" (
+  lines: [model.Line; 7],
+  reference_note: Note,
+) {
   kept = model.without_clashes(lines)
   expected = model.solve(model.items(kept)) else panic("the clashes were left out")
-  rows = report_of("{model.sheet_text(kept)}pitch {note_name(anchor)} 400").lines()
-  origin = if expected.cents(anchor, 0) is none { anchor } else { 0 }
+  rows = report_of("{model.sheet_text(kept)}pitch {note_name(reference_note)} 400").lines()
+  origin = if expected.cents(reference_note, 0) is none { reference_note } else { 0 }
   expect rows[0].ends_with(" are from {note_name(origin)}.")
 
   for note in 0..12 {

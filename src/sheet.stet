@@ -5,14 +5,8 @@ import big
 import unicode
 import ./keyboard { Interval, Note }
 import ./primes { Product, Term }
+import ./reference { Hertz, Reference, concert_pitch }
 import ./wishes { Aim, Kind, Wish }
-
-pub type Hertz = F64 where 20.0 <= it <= 20_000.0  // what can be heard
-
-// The note that's tuned first, and its frequency in the octave from middle C upward.
-pub data Reference { note: Note, hertz: Hertz }
-
-pub const concert_pitch = Reference { note: 9, hertz: 440.0 }
 
 pub data Sheet { reference: Reference, wishes: List<Wish> }
 

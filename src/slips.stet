@@ -1,6 +1,6 @@
 // Warnings about what a sheet says, but she may not have meant. It's still solved as written.
 import ./keyboard { Interval, Note, note_name }
-import ./sheet { Reference, concert_pitch }
+import ./reference { Reference, concert_pitch }
 import ./wishes { Wish }
 
 // A pitch that's half an octave or more from its key's usual one may belong to another octave.

@@ -1,4 +1,5 @@
 import ./model
+import ./sheet
 
 fn warning_at(pitch: Str) -> Text { pitch_warning(sheet.parse("pitch {pitch}").reference) }
 

@@ -1,8 +1,8 @@
 // The tuner's order of work.
 import ./keyboard { Note, note_name }
 import ./pairs { Beats, Pair }
+import ./reference { Reference }
 import ./scale { is_tied }
-import ./sheet { Reference }
 import ./tuning { Tuning }
 
 // Sets a note by a pair, or by its frequency if it has none. The pairs all lead to that note.

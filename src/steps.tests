@@ -1,5 +1,6 @@
 import ./model
 import ./pairs { Harmonic, Harmonics }
+import ./sheet
 import ./steps_model
 
 fn report_of(text: Str) -> Text {
@@ -218,16 +219,20 @@ table Pitch | hertz: F64 {
   high      | 2000.0
 }
 
-test "the steps are those of the model" (lines: [model.Line; 12], anchor: Note, pitch: Pitch) {
+test "the steps are those of the model" (
+  lines: [model.Line; 12],
+  reference_note: Note,
+  pitch: Pitch,
+) {
   kept = model.without_clashes(lines)
   items = model.items(kept)
   solved = model.solve(items) else panic("the clashes were left out")
-  text = report_of("{model.sheet_text(kept)}pitch {note_name(anchor)} {pitch.hertz}")
+  text = report_of("{model.sheet_text(kept)}pitch {note_name(reference_note)} {pitch.hertz}")
   printed = text.split_text("\n\n")[1].lines().map(line => {
     if line.ends_with(" Hz") { line.words().list()[..3].join(" ") } else { "{line}" }
   })
 
-  expect printed == steps_model.lines(items, solved, anchor, pitch.hertz)
+  expect printed == steps_model.lines(items, solved, reference_note, pitch.hertz)
 }
 
 fn number(word: Str) -> F64 { word.to_float() else panic("'{word}' isn't a number") }
@@ -273,11 +278,11 @@ fn follow(text: Str) -> Map<Note, (F64, F64)> {
 // Rule 8.
 test "following the steps gives the tuning in the report" (
   lines: [model.Line; 10],
-  anchor: Note,
+  reference_note: Note,
   pitch: Pitch,
 ) {
   wishes = model.sheet_text(model.without_clashes(lines))
-  plan = sheet.parse("{wishes}pitch {note_name(anchor)} {pitch.hertz}")
+  plan = sheet.parse("{wishes}pitch {note_name(reference_note)} {pitch.hertz}")
   solved = tuning.solve(plan.wishes)
   text = report(solved, plan.reference)
   organ = follow(text)

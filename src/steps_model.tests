@@ -59,14 +59,15 @@ fn Heard.words(self) -> Text {
 
 // Returns the lines of the steps and their checks. A line that sets a note by frequency ends before
 // its figure.
-pub fn lines(items: [Item], solved: System, anchor: Key, pitch: F64) -> List<Text> {
+pub fn lines(items: [Item], solved: System, reference_note: Key, pitch: F64) -> List<Text> {
   hertz = List.filled_by(12, key => {
-    solved.cents(anchor, key)
-      .map(cents => pitch * F64(2).pow(cents / 1200.0 - if key < anchor { 1.0 } else { 0.0 }))
+    solved.cents(reference_note, key).map(
+      cents => pitch * F64(2).pow(cents / 1200.0 - if key < reference_note { 1.0 } else { 0.0 })
+    )
   })
 
   organ = Organ { items, hertz }
-  var done: List<Key> = [anchor], out: List<Text> = ["Set {note_name(anchor)} to"]
+  var done: List<Key> = [reference_note], out: List<Text> = ["Set {note_name(reference_note)} to"]
   loop {
     var left_over = List<Key>(), best: (Key, Key, Heard)? = none
     for key in 0..12 {
