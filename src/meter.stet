@@ -1,11 +1,12 @@
 // The settings for an electronic tuner.
 import unicode
+import ./distances { distance, frequency, is_fixed, is_tied }
 import ./keyboard { Note, note_name }
 import ./meaning { Candidate }
 import ./primes { Product, combine }
 import ./ratio { Ratio }
 import ./reference { Reference }
-import ./scale { is_tied }
+import ./scale
 import ./tuning { Tuning }
 import ./wishes { Wish }
 
@@ -28,7 +29,7 @@ pub fn report(solved: Tuning, reference: Reference) -> Text {
 }
 
 fn heading(solved: Tuning, reference: Reference) -> Text {
-  if scale.frequency(solved, reference, key_of_a) is some(hertz) {
+  if frequency(solved, reference, key_of_a) is some(hertz) {
     "Set the meter to A = {hertz.to_fixed(2)} Hz. Offsets are in cents from equal temperament."
   } else {
     "The meter can't be set. A is free, since the wishes don't tie it to {note_name(reference.note)}."
@@ -59,9 +60,9 @@ fn row_of(solved: Tuning, reference_note: Note, note: Note) -> Row {
   claim if result is :offset(ratio) { gives_pitch(ratio, note, solved.granted) }
   claim if note == 9 and result is :offset(ratio) { ratio.is_one() }
 
-  if scale.distance(solved, reference_note, note) is none { return :free }
+  if not is_fixed(solved, reference_note, note) { return :free }
 
-  from_a = scale.distance(solved, key_of_a, note) else return :no_offset
+  from_a = distance(solved, key_of_a, note) else return :no_offset
   :offset(from_a.times(equal_semitones(key_of_a - note)))
 }
 

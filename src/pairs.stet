@@ -1,10 +1,10 @@
 // The pairs of notes whose beats a tuner can count.
+import ./distances { frequency, is_tied }
 import ./keyboard { Interval, Note }
 import ./meaning { is_pure }
 import ./primes { Product }
 import ./ratio { lowest_terms }
 import ./reference { Reference }
-import ./scale { is_tied }
 import ./tuning { Tuning }
 import ./wishes { Aim, Wish }
 
@@ -60,8 +60,8 @@ fn pair_of(solved: Tuning, reference: Reference, left: Note, right: Note) -> Pai
     pair.from == left and pair.to == right and pair.is_true_of(solved, reference)
   }
 
-  left_hertz = try scale.frequency(solved, reference, left)
-  right_hertz = try scale.frequency(solved, reference, right)
+  left_hertz = try frequency(solved, reference, left)
+  right_hertz = try frequency(solved, reference, right)
   harmonics = try harmonics_of(left, right, solved.granted)
   aim = Aim {
     interval: Interval { from: left, to: right },

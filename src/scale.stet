@@ -1,7 +1,8 @@
 // The table of the twelve notes.
 import unicode
+import ./distances { distance, frequency, is_fixed, is_tied }
 import ./keyboard { Interval, Note, middle_c, note_name }
-import ./meaning { is_distance, is_free }
+import ./meaning { is_distance }
 import ./ratio { Ratio }
 import ./reference { Reference }
 import ./slips
@@ -30,7 +31,7 @@ pub fn report(solved: Tuning, reference: Reference) -> Text {
 pub fn remarks(solved: Tuning, reference: Reference) -> Text {
   var free = List<Text>(), text = ""
   for note in 0..12 {
-    if frequency(solved, reference, note) is none { free.push(note_name(note)) }
+    if not is_fixed(solved, reference.note, note) { free.push(note_name(note)) }
   }
 
   if not free.is_empty() {
@@ -60,7 +61,7 @@ fn Row.cells(self) -> List<Text> {
 fn origin_of(solved: Tuning, reference: Reference) -> Note {
   claim result == if is_tied(reference.note, middle_c, solved) { middle_c } else { reference.note }
 
-  if distance(solved, reference.note, middle_c) is none { reference.note } else { middle_c }
+  if is_fixed(solved, reference.note, middle_c) { middle_c } else { reference.note }
 }
 
 // Rule 4: a note gets a pitch just if the wishes force it, and then it's the one that they force.
@@ -85,30 +86,6 @@ fn row_of(solved: Tuning, reference: Reference, note: Note) -> Row {
   }
 
   :free
-}
-
-// Returns a note's approximate frequency in the octave from middle C upward.
-pub fn frequency(solved: Tuning, reference: Reference, note: Note) -> F64? {
-  claim (result is not none) == is_tied(reference.note, note, solved)
-
-  from_reference = try distance(solved, reference.note, note)
-  reference.hertz * F64(2).pow(from_reference.cents() / 1200.0)
-}
-
-// Returns the ratio of one note's pitch to another's in the same octave, which may be below 1.
-pub fn distance(solved: Tuning, from: Note, to: Note) -> Ratio? {
-  claim (result is not none) == is_tied(from, to, solved)
-  claim if result is some(ratio) { is_distance(ratio, from, to, solved.granted) }
-  claim if from == to { result is some(ratio) and ratio.is_one() }
-
-  proof tuning.is_possible(solved)
-  size = try solved.size(Interval { from: min(from, to), to: max(from, to) })
-  if from <= to { size } else { size.inverse() }
-}
-
-// Neither note can be moved without the other.
-pub spec fn is_tied(from: Note, to: Note, solved: Tuning) -> Bool {
-  not is_free(Interval { from, to }, solved.granted)
 }
 
 // Wishes that can all hold may still push a note as far as its neighbor, or past it.

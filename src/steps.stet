@@ -1,8 +1,9 @@
 // The tuner's order of work.
+import ./distances { frequency, is_fixed, is_tied }
 import ./keyboard { Note, note_name }
 import ./pairs { Beats, Pair }
 import ./reference { Reference }
-import ./scale { is_tied }
+import ./scale
 import ./tuning { Tuning }
 
 // Sets a note by a pair, or by its frequency if it has none. The pairs all lead to that note.
@@ -17,7 +18,7 @@ pub fn report(solved: Tuning, reference: Reference) -> Text {
     if step.by_ear is some(pair) {
       text += "Set {name} from {note_name(pair.from)}, {pair.ratio}: {instruction(pair)}\n"
     } else {
-      hertz = scale.frequency(solved, reference, step.note) else panic("no free note is set")
+      hertz = frequency(solved, reference, step.note) else panic("no free note is set")
       text += "Set {name} to {hertz.to_fixed(2)} Hz\n"
     }
 
@@ -66,7 +67,7 @@ fn steps_for(solved: Tuning, reference: Reference) -> List<Step> {
 
   var fixed = List<Note>()
   for note in 0..12 {
-    if scale.frequency(solved, reference, note) is not none { fixed.push(note) }
+    if is_fixed(solved, reference.note, note) { fixed.push(note) }
   }
 
   order(reference.note, fixed, pairs.usable(solved, reference))
