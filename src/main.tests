@@ -3,7 +3,7 @@ import server/scenarios { CommandResult, run_command, start_command, write_file 
 import ./keyboard
 import ./model
 import ./reference { Reference }
-import ./slips
+import ./warnings
 
 const meantone = "equal Eb-Bb-F-C-G-D-A-E-B-F#-C#-G#\npure C-E\npitch A 415\n"
 
@@ -523,7 +523,7 @@ test "the report, --beats and --meter have the same block of warnings" (
   blocks = warning_blocks(report)
   expect blocks.size <= 1 and warning_blocks(other) == blocks
   expect blocks.join("")
-    .starts_with(slips.pitch_warning(reference) + slips.mix_warnings(plan.wishes))
+    .starts_with(warnings.pitch_warning(reference) + warnings.mix_warnings(plan.wishes))
 }
 
 test "a circle or a refused sheet gets no warning" with scenarios {

@@ -6,8 +6,8 @@ import ./meaning { Candidate }
 import ./primes { Product, combine }
 import ./ratio { Ratio }
 import ./reference { Reference }
-import ./scale
 import ./tuning { Tuning }
+import ./warnings
 import ./wishes { Wish }
 
 const key_of_a: Note = 9  // A meter is always calibrated to A.
@@ -25,7 +25,7 @@ pub fn report(solved: Tuning, reference: Reference) -> Text {
   }
 
   list = unicode.format_table(rows, [:left, :right])
-  "{heading(solved, reference)}\n\n{list}{scale.warnings(solved, reference)}"
+  "{heading(solved, reference)}\n\n{list}{warnings.block(solved, reference)}"
 }
 
 fn heading(solved: Tuning, reference: Reference) -> Text {

@@ -1,7 +1,7 @@
 import ./model
 import ./reference { Hertz }
+import ./scale
 import ./sheet
-import ./slips
 
 // A note's row, with an offset in its exact form.
 fn exact_row(text: Str, name: Str) -> Text {
@@ -397,11 +397,11 @@ test "the frequency on the pitch line changes only the first line and its own wa
   hertz: Hertz,
 ) {
   start = "{model.sheet_text(with_fifths(lines, fifths + 1))}pitch {note_name(reference_note)}"
-  warning = slips.pitch_warning(Reference { note: reference_note, hertz })
+  warning = warnings.pitch_warning(Reference { note: reference_note, hertz })
 
   // 360 Hz is less than half an octave from every key, so it gets no warning.
   blocks = report_of("{start} 360").split_text("\n\n")
-  warnings = warning + (blocks.get(2) else "")
-  expected = blocks[1].lines() + if warnings.is_empty() { [] } else { [""] + warnings.lines() }
+  block = warning + (blocks.get(2) else "")
+  expected = blocks[1].lines() + if block.is_empty() { [] } else { [""] + block.lines() }
   expect report_of("{start} {hertz}").lines()[1..] == [""] + expected
 }

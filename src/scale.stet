@@ -1,11 +1,11 @@
 // The table of the twelve notes.
 import unicode
 import ./distances { distance, frequency, is_fixed, is_tied }
-import ./keyboard { Interval, Note, middle_c, note_name }
+import ./keyboard { Note, middle_c, note_name }
 import ./meaning { is_distance }
 import ./ratio { Ratio }
 import ./reference { Reference }
-import ./slips
+import ./remarks
 import ./tuning { Tuning }
 
 // What the table says of a note.
@@ -24,29 +24,7 @@ pub fn report(solved: Tuning, reference: Reference) -> Text {
   var text = "{note_name(reference.note)} is {reference.hertz} Hz. "
     + "Exact forms and cents are from {note_name(origin)}.\n\n"
   text += unicode.format_table(rows, [:left, :left, :right, :right])
-  text + remarks(solved, reference)
-}
-
-// The line of free notes and the warnings, if there are any, each after a blank line.
-pub fn remarks(solved: Tuning, reference: Reference) -> Text {
-  var free = List<Text>(), text = ""
-  for note in 0..12 {
-    if not is_fixed(solved, reference.note, note) { free.push(note_name(note)) }
-  }
-
-  if not free.is_empty() {
-    name = note_name(reference.note)
-    text += "\nFree, since the wishes don't tie them to {name}: {free.join(" ")}\n"
-  }
-
-  text + warnings(solved, reference)
-}
-
-// All the warnings, if there are any, in one block after a blank line.
-pub fn warnings(solved: Tuning, reference: Reference) -> Text {
-  text =
-    slips.pitch_warning(reference) + slips.mix_warnings(solved.granted) + order_warnings(solved)
-  if text.is_empty() { "" } else { "\n{text}" }
+  text + remarks.after_notes(solved, reference)
 }
 
 fn Row.cells(self) -> List<Text> {
@@ -86,37 +64,4 @@ fn row_of(solved: Tuning, reference: Reference, note: Note) -> Row {
   }
 
   :free
-}
-
-// Wishes that can all hold may still push a note as far as its neighbor, or past it.
-fn order_warnings(solved: Tuning) -> Text {
-  var text = ""
-  for note in 0..12 {
-    (neighbor, size) = next_tied(solved, note) else continue
-    if size.is_one() or size.is_below_one() {
-      text += "Warning: {note_name(neighbor)} isn't higher than the {note_name(note)} to its left.\n"
-    }
-  }
-
-  text
-}
-
-// Returns the nearest key to the right that's at a fixed distance from a note, and that distance.
-fn next_tied(solved: Tuning, note: Note) -> (Note, Ratio)? {
-  claim every semitones in 1..12 {
-    if is_tied(note, (note + semitones) % 12, solved) {
-      result is some((neighbor, _)) and (neighbor - note + 12) % 12 <= semitones
-    }
-  }
-
-  claim if result is some((neighbor, size)) {
-    neighbor != note and solved.size(Interval { from: note, to: neighbor }) == size
-  }
-
-  for semitones in 1..12 {
-    step = Interval.above(note, semitones)
-    if solved.size(step) is some(size) { return (step.to, size) }
-  }
-
-  none
 }

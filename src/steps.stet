@@ -3,7 +3,7 @@ import ./distances { frequency, is_fixed, is_tied }
 import ./keyboard { Note, note_name }
 import ./pairs { Beats, Pair }
 import ./reference { Reference }
-import ./scale
+import ./remarks
 import ./tuning { Tuning }
 
 // Sets a note by a pair, or by its frequency if it has none. The pairs all lead to that note.
@@ -27,7 +27,7 @@ pub fn report(solved: Tuning, reference: Reference) -> Text {
     }
   }
 
-  text + scale.remarks(solved, reference)
+  text + remarks.after_notes(solved, reference)
 }
 
 // The tuner starts with the pair beatless. Raising its right note widens it, as does lowering its

@@ -1,5 +1,6 @@
 import ./model
 import ./pairs { Harmonic, Harmonics }
+import ./scale
 import ./sheet
 import ./steps_model
 

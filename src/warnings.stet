@@ -1,7 +1,16 @@
 // Warnings about what a sheet says, but she may not have meant. It's still solved as written.
+import ./distances { is_tied }
 import ./keyboard { Interval, Note, note_name }
+import ./ratio { Ratio }
 import ./reference { Reference, concert_pitch }
+import ./tuning { Tuning }
 import ./wishes { Wish }
+
+// All the warnings, if there are any, in one block after a blank line.
+pub fn block(solved: Tuning, reference: Reference) -> Text {
+  text = pitch_warning(reference) + mix_warnings(solved.granted) + order_warnings(solved)
+  if text.is_empty() { "" } else { "\n{text}" }
+}
 
 // A pitch that's half an octave or more from its key's usual one may belong to another octave.
 pub fn pitch_warning(reference: Reference) -> Text {
@@ -114,4 +123,37 @@ fn mixes(list: [Wish]) -> List<Mix> {
   }
 
   found
+}
+
+// Wishes that can all hold may still push a note as far as its neighbor, or past it.
+fn order_warnings(solved: Tuning) -> Text {
+  var text = ""
+  for note in 0..12 {
+    (neighbor, size) = next_tied(solved, note) else continue
+    if size.is_one() or size.is_below_one() {
+      text += "Warning: {note_name(neighbor)} isn't higher than the {note_name(note)} to its left.\n"
+    }
+  }
+
+  text
+}
+
+// Returns the nearest key to the right that's at a fixed distance from a note, and that distance.
+fn next_tied(solved: Tuning, note: Note) -> (Note, Ratio)? {
+  claim every semitones in 1..12 {
+    if is_tied(note, (note + semitones) % 12, solved) {
+      result is some((neighbor, _)) and (neighbor - note + 12) % 12 <= semitones
+    }
+  }
+
+  claim if result is some((neighbor, size)) {
+    neighbor != note and solved.size(Interval { from: note, to: neighbor }) == size
+  }
+
+  for semitones in 1..12 {
+    step = Interval.above(note, semitones)
+    if solved.size(step) is some(size) { return (step.to, size) }
+  }
+
+  none
 }
