@@ -1,10 +1,8 @@
+import ./helpers { Solutions, both_solutions, tuning_of }
 import ./model
-import ./sheet
-
-fn solved_from(text: Str) -> Tuning { tuning.solve(sheet.parse(text).wishes) }
 
 test "quarter-comma meantone leaves the error to its wolf" {
-  expect report(solved_from("equal Eb-Bb-F-C-G-D-A-E-B-F#-C#-G#\npure C-E")) == """
+  expect report(tuning_of("equal Eb-Bb-F-C-G-D-A-E-B-F#-C#-G#\npure C-E")) == """
     Cents from pure, where + is wide and - is narrow:
 
     From   Fifth  Major third  Minor third
@@ -43,28 +41,27 @@ test "quarter-comma meantone leaves the error to its wolf" {
 }
 
 test "fifths with the same error are listed together, and the pure ones last" {
-  expect leftover(solved_from("equal C-G-D-A B-F#\npure A-E-B F#-C#-G#-Eb-Bb-F-C")).lines()[2..]
-    == [
-      "  5.87 cents narrow (1/4 of the Pythagorean comma):",
-      "    C-G G-D D-A B-F#",
-      "  pure:",
-      "    Eb-Bb Bb-F F-C A-E E-B F#-C# C#-G# G#-Eb",
-    ]
+  expect leftover(tuning_of("equal C-G-D-A B-F#\npure A-E-B F#-C#-G#-Eb-Bb-F-C")).lines()[2..] == [
+    "  5.87 cents narrow (1/4 of the Pythagorean comma):",
+    "    C-G G-D D-A B-F#",
+    "  pure:",
+    "    Eb-Bb Bb-F F-C A-E E-B F#-C# C#-G# G#-Eb",
+  ]
 }
 
 test "free fifths are told what they have to share" {
-  expect leftover(solved_from("equal C-G-D-A-E\npure C-E E-B-F#")).ends_with(
+  expect leftover(tuning_of("equal C-G-D-A-E\npure C-E E-B-F#")).ends_with(
     "  free, but together 1.95 cents narrow (the schisma):\n    Eb-Bb Bb-F F-C F#-C# C#-G# G#-Eb\n"
   )
 }
 
 test "a shared error may be wide, or free" {
-  expect shared_errors(solved_from("equal C-E-G#-C\npure D-A\nequal A-E-B")).lines()[1..]
+  expect shared_errors(tuning_of("equal C-E-G#-C\npure D-A\nequal A-E-B")).lines()[1..]
     == ["  line 1: each 13.69 cents wide (1/3 of the diesis)", "  line 3: free"]
 }
 
 test "a fifth that's off by under a millionth of a cent isn't pure" {
-  solved = solved_from("pure C-G=3000000001/2000000000 G-D")
+  solved = tuning_of("pure C-G=3000000001/2000000000 G-D")
   expect cell(solved, Family.fifth.aim(0)) == "<0.01"
   expect cell(solved, Family.fifth.aim(7)) == "pure"
   expect worst(solved).contains("Fifth, under 0.01 cents off")
@@ -72,7 +69,7 @@ test "a fifth that's off by under a millionth of a cent isn't pure" {
 
 test "a fifth that's almost pure isn't listed with the pure ones, and is the worst" {
   solved =
-    solved_from(each("pure C-G G-D=3000000001/2000000000", "pure G-D=3000000001/2000000000 C-G"))
+    tuning_of(each("pure C-G G-D=3000000001/2000000000", "pure G-D=3000000001/2000000000 C-G"))
   almost = "under 0.01 cents off (a factor of 2^-9 * 3^-1 * 5^-9 * 7589 * 395309):\n    G-D\n"
   expect leftover(solved).contains("  {almost}  pure:\n    C-G\n")
   expect worst(solved) == "The worst intervals, of those that aren't free:\n  Fifth, {almost}"
@@ -80,37 +77,35 @@ test "a fifth that's almost pure isn't listed with the pure ones, and is the wor
 
 test "an interval that's almost as bad as the worst isn't listed" {
   almost = each("400001/270000", "4000000001/2700000000", "242999/160000", "2429999999/1600000000")
-  expect worst(solved_from("pure C-G=40/27 A-E={almost}")).lines()[1..]
+  expect worst(tuning_of("pure C-G=40/27 A-E={almost}")).lines()[1..]
     == ["  Fifth, 21.51 cents narrow (the syntonic comma):", "    C-G"]
 }
 
 // These two differ by about 1e-16 cents, which is lost in a float's rounding.
 test "the worst interval is the one that's exactly the furthest from pure" {
   (wide, wider) = ("3132866691/2067760436", "2953312337/1949250641")
-  expect worst(solved_from("pure C-G={wide} D-A={wider}")).lines()[2..] == ["    D-A"]
-  expect worst(solved_from("pure C-G={wider} D-A={wide}")).lines()[2..] == ["    C-G"]
+  expect worst(tuning_of("pure C-G={wide} D-A={wider}")).lines()[2..] == ["    D-A"]
+  expect worst(tuning_of("pure C-G={wider} D-A={wide}")).lines()[2..] == ["    C-G"]
 }
 
 test "a shared error is measured from the ratio that she wrote, and the table from the usual one" {
-  solved = solved_from("equal C-E-G#-C=81/64")
+  solved = tuning_of("equal C-E-G#-C=81/64")
   expect shared_errors(solved).lines()[1..]
     == ["  line 1: each 7.82 cents narrow (1/3 of the Pythagorean comma)"]
   expect cell(solved, Family.major_third.aim(0)) == "+13.69"
 }
 
 test "a wide and a narrow interval can tie for the worst" {
-  expect worst(solved_from("pure C-G=40/27 A-E=243/160"))
+  expect worst(tuning_of("pure C-G=40/27 A-E=243/160"))
     .contains("21.51 cents narrow (the syntonic comma):\n    C-G\n")
-  expect worst(solved_from("pure C-G=40/27 A-E=243/160"))
+  expect worst(tuning_of("pure C-G=40/27 A-E=243/160"))
     .contains("21.51 cents wide (the syntonic comma):\n    A-E\n")
 }
 
-expect worst(solved_from("pure C-G")) == "The worst intervals, of those that aren't free:\n  none\n"
+expect worst(tuning_of("pure C-G")) == "The worst intervals, of those that aren't free:\n  none\n"
 
 test "the cells, the worst intervals and the remainder are the model's" (lines: [model.Line; 14]) {
-  kept = model.without_clashes(lines)
-  expected = model.solve(model.items(kept)) else panic("the clashes were left out")
-  solved = solved_from(model.sheet_text(kept))
+  Solutions { solved, expected, .. } = both_solutions(lines)
   for (family, step) in [
     (Family.fifth, model.Step.fifth),
     (Family.major_third, model.Step.major_third),
@@ -171,13 +166,8 @@ fn headings_of(section: Str, named: model.Named) -> List<Text> {
   headings
 }
 
-fn both_solutions(lines: [model.Line]) -> (Tuning, model.System) {
-  expected = model.solve(model.items(lines)) else panic("the clashes were left out")
-  (solved_from(model.sheet_text(lines)), expected)
-}
-
 test "each fifth is listed once, under its own part of the comma" (lines: [model.Line; 10]) {
-  (solved, expected) = both_solutions(model.without_clashes(lines))
+  Solutions { solved, expected, .. } = both_solutions(lines)
   fifths = List.filled_by(12, from => model.Named { from, step: :fifth })
   var left = 8400.0 - 12.0 * 1200.0 * F64(1.5).log2()
   for fifth in fifths { left -= expected.error(fifth) else 0.0 }
@@ -195,7 +185,7 @@ test "each fifth is listed once, under its own part of the comma" (lines: [model
 }
 
 test "just the intervals with the largest error are listed as the worst" (lines: [model.Line; 10]) {
-  (solved, expected) = both_solutions(model.without_clashes(lines))
+  Solutions { solved, expected, .. } = both_solutions(lines)
   section = worst(solved)
   var has_free = false
   for (title, step) in [
@@ -226,8 +216,7 @@ test "just the intervals with the largest error are listed as the worst" (lines:
 }
 
 test "each equal line is told the error of every interval on it" (lines: [model.Line; 10]) {
-  kept = model.without_clashes(lines)
-  (solved, expected) = both_solutions(kept)
+  Solutions { kept, solved, expected, .. } = both_solutions(lines)
   rows = shared_errors(solved).lines().filter(row => row.starts_with("  line "))
   expect rows.size == kept.count(line => not line.is_pure())
 

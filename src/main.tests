@@ -1,6 +1,6 @@
 // These tests run the real main on a simulated machine.
 import server/scenarios { CommandResult, run_command, start_command, write_file }
-import ./keyboard
+import ./helpers { run_on, solvable_sheet }
 import ./model
 import ./reference { Reference }
 import ./warnings
@@ -413,9 +413,7 @@ test "the report for a sheet that's cut short in its pitch has a warning" with s
 test "--beats prints the tuner's sheet in place of the report" with scenarios {
   with_tool(() => {
     result = run_command("--beats meantone")
-    plan = sheet.parse(meantone)
-    expect result
-      == CommandResult { stdout: steps.report(tuning.solve(plan.wishes), plan.reference) }
+    expect result == CommandResult { stdout: run_on(steps.report, meantone) }
     expect result.stdout.contains("\n\nSet A to 415.00 Hz\nSet F from A, 5/4: pure\n")
     expect run_command("meantone --beats") == result
     expect run_command("--beats", input: meantone) == result
@@ -460,9 +458,7 @@ test "--beats reads Kirnberger III from -, with mixed line ends and signs" with 
 test "--meter prints the offsets in place of the report" with scenarios {
   with_tool(() => {
     result = run_command("--meter meantone")
-    plan = sheet.parse(meantone)
-    expect result
-      == CommandResult { stdout: meter.report(tuning.solve(plan.wishes), plan.reference) }
+    expect result == CommandResult { stdout: run_on(meter.report, meantone) }
     expect result.stdout.starts_with("Set the meter to A = 415.00 Hz. ")
     expect run_command("meantone --meter") == result
     expect run_command("--meter", input: meantone) == result
@@ -513,8 +509,7 @@ test "the report, --beats and --meter have the same block of warnings" (
   lines: [model.Line; 8],
   reference: Reference,
 ) {
-  wishes = model.sheet_text(model.without_clashes(lines))
-  plan = sheet.parse("{wishes}pitch {keyboard.note_name(reference.note)} {reference.hertz}")
+  plan = sheet.parse(solvable_sheet(lines, reference))
   beats = each(true, false)
   (report_code, report) = answer(plan, Options { file: none, beats: false, meter: false })
   (other_code, other) = answer(plan, Options { file: none, beats, meter: not beats })

@@ -1,13 +1,13 @@
+import ./helpers {
+  Solutions, both_solutions, read_note, read_number, run_on, solvable_sheet, solve_sheet,
+}
 import ./model
-import ./reference { Hertz }
 import ./scale
-import ./sheet
 
 // A note's row, with an offset in its exact form.
 fn exact_row(text: Str, name: Str) -> Text {
-  plan = sheet.parse(text)
-  note = keyboard.parse_note(name) else panic("'{name}' isn't a note")
-  match row_of(tuning.solve(plan.wishes), plan.reference.note, note) {
+  (solved, reference) = solve_sheet(text)
+  match row_of(solved, reference.note, read_note(name)) {
     :offset(ratio) => "{ratio}"
     :no_offset => "no offset"
     :free => "free"
@@ -36,13 +36,8 @@ test "if A is free, a fixed note has no offset, but isn't called free" {
   expect exact_row("pure A-E C-G\npitch C 256", each("C", "G")) == "no offset"
 }
 
-fn report_of(text: Str) -> Text {
-  plan = sheet.parse(text)
-  report(tuning.solve(plan.wishes), plan.reference)
-}
-
 test "Werckmeister III" {
-  expect report_of("equal C-G-D-A B-F#\npure A-E-B F#-C#-G#-Eb-Bb-F-C") == """
+  expect run_on(report, "equal C-G-D-A B-F#\npure A-E-B F#-C#-G#-Eb-Bb-F-C") == """
     Set the meter to A = 440.00 Hz. Offsets are in cents from equal temperament.
 
     C   +11.73
@@ -62,7 +57,7 @@ test "Werckmeister III" {
 }
 
 test "meantone at A 415" {
-  expect report_of("equal Eb-Bb-F-C-G-D-A-E-B-F#-C#-G#\npure C-E\npitch A 415") == """
+  expect run_on(report, "equal Eb-Bb-F-C-G-D-A-E-B-F#-C#-G#\npure C-E\npitch A 415") == """
     Set the meter to A = 415.00 Hz. Offsets are in cents from equal temperament.
 
     C   +10.26
@@ -82,7 +77,7 @@ test "meantone at A 415" {
 }
 
 test "equal temperament from C has no signs, and narrower lines" {
-  expect report_of("equal C-G-D-A-E-B-F#-C#-G#-D#-A#-F-C\npitch C 261.63") == """
+  expect run_on(report, "equal C-G-D-A-E-B-F#-C#-G#-D#-A#-F-C\npitch C 261.63") == """
     Set the meter to A = 440.01 Hz. Offsets are in cents from equal temperament.
 
     C   0.00
@@ -102,7 +97,7 @@ test "equal temperament from C has no signs, and narrower lines" {
 }
 
 test "Vallotti from C is measured from A" {
-  expect report_of("equal F-C-G-D-A-E-B\npure B-F#-C#-G#-Eb-Bb-F\npitch C 256") == """
+  expect run_on(report, "equal F-C-G-D-A-E-B\npure B-F#-C#-G#-Eb-Bb-F\npitch C 256") == """
     Set the meter to A = 429.08 Hz. Offsets are in cents from equal temperament.
 
     C   +5.87
@@ -131,7 +126,7 @@ test "Vallotti, with comments that aren't sharps and a pitch that's just near en
 
     """
 
-  expect report_of(wishes) == """
+  expect run_on(report, wishes) == """
     Set the meter to A = 311.13 Hz. Offsets are in cents from equal temperament.
 
     C   +5.87
@@ -151,7 +146,7 @@ test "Vallotti, with comments that aren't sharps and a pitch that's just near en
 }
 
 test "a large offset stays with its key, and the warnings follow" {
-  expect report_of("pure Eb-Bb-F-C-G-D-A-E-B-F#-C#-G#=40/27") == """
+  expect run_on(report, "pure Eb-Bb-F-C-G-D-A-E-B-F#-C#-G#=40/27") == """
     Set the meter to A = 440.00 Hz. Offsets are in cents from equal temperament.
 
     C    +58.65
@@ -177,7 +172,7 @@ test "a large offset stays with its key, and the warnings follow" {
 }
 
 test "free notes are marked, and get no number" {
-  expect report_of("pure F-A-E C-G") == """
+  expect run_on(report, "pure F-A-E C-G") == """
     Set the meter to A = 440.00 Hz. Offsets are in cents from equal temperament.
 
     C     free
@@ -197,7 +192,7 @@ test "free notes are marked, and get no number" {
 }
 
 test "if A is free, the meter can't be set, and the warnings still follow" {
-  expect report_of("pure B-D-F=7/6 F-C=22/15 A-E\npitch C 256") == """
+  expect run_on(report, "pure B-D-F=7/6 F-C=22/15 A-E\npitch C 256") == """
     The meter can't be set. A is free, since the wishes don't tie it to C.
 
     C   no offset
@@ -219,7 +214,7 @@ test "if A is free, the meter can't be set, and the warnings still follow" {
 }
 
 test "if A is free, notes that are tied to the reference have no offset" {
-  expect report_of("pure F-C-G A-E\npitch C 523.3\n") == """
+  expect run_on(report, "pure F-C-G A-E\npitch C 523.3\n") == """
     The meter can't be set. A is free, since the wishes don't tie it to C.
 
     C   no offset
@@ -241,7 +236,7 @@ test "if A is free, notes that are tied to the reference have no offset" {
 }
 
 test "fifths that are written downward are solved as fourths, with a warning" {
-  expect report_of("equal C-G-D-A-E-B-F#-C#-G# C-F-Bb-Eb\npure C-E\n") == """
+  expect run_on(report, "equal C-G-D-A-E-B-F#-C#-G# C-F-Bb-Eb\npure C-E\n") == """
     Set the meter to A = 440.00 Hz. Offsets are in cents from equal temperament.
 
     C   +10.26
@@ -263,7 +258,7 @@ test "fifths that are written downward are solved as fourths, with a warning" {
 }
 
 test "a third beside a sixth gets a warning even if they're free, and two tritones don't" {
-  expect report_of("equal A-C# F-A C-Ab\nequal A-Eb=7/5 F#-C=10/7\npure A-C\n") == """
+  expect run_on(report, "equal A-C# F-A C-Ab\nequal A-Eb=7/5 F#-C=10/7\npure A-C\n") == """
     Set the meter to A = 440.00 Hz. Offsets are in cents from equal temperament.
 
     C   +15.64
@@ -295,7 +290,7 @@ test "the pitch is warned of first, then the equal lines, and then crossed notes
 
     """
 
-  expect report_of(wishes) == """
+  expect run_on(report, wishes) == """
     Set the meter to A = 581.49 Hz. Offsets are in cents from equal temperament.
 
     C    +58.65
@@ -328,19 +323,16 @@ test "an offset has a sign just if it doesn't round to zero" {
   expect with_sign(0.0051) == "+0.01" and with_sign(-0.0051) == "-0.01"
 
   // This fifth is about 0.002 cents narrower than an equal one, so D is sharp and E is flat.
-  text = report_of("pure D-A-E=442/295")
+  text = run_on(report, "pure D-A-E=442/295")
   expect text.contains("\nD   0.00\n") and text.contains("\nE   0.00\n")
 }
-
-fn number(word: Str) -> F64 { word.to_float() else panic("'{word}' isn't a number") }
 
 // What the list shows after each note's name, from C to B.
 fn cells_of(text: Str) -> List<Text> { text.lines()[2..14].map(line => "{line[2..].trim()}") }
 
 // Pure fifths come last, and fix some or all of the notes that the lines leave free.
 fn with_fifths(lines: [model.Line], count: Int) -> List<model.Line> {
-  fifths = List.filled_by(count, at => model.Line.pure(model.Named { from: at, step: :fifth }))
-  model.without_clashes(lines + fifths)
+  lines + List.filled_by(count, at => model.Line.pure(model.Named { from: at, step: :fifth }))
 }
 
 test "each line is as in the model" (
@@ -348,9 +340,9 @@ test "each line is as in the model" (
   reference_note: Note,
   fifths: model.Key,
 ) {
-  kept = with_fifths(lines, fifths + 1)
-  expected = model.solve(model.items(kept)) else panic("the clashes were left out")
-  text = report_of("{model.sheet_text(kept)}pitch {note_name(reference_note)} 400")
+  Solutions { solved, reference, expected, .. } =
+    both_solutions(with_fifths(lines, fifths + 1), Reference { note: reference_note, hertz: 400.0 })
+  text = report(solved, reference)
   expect text.starts_with("The meter can't be set.") == (expected.cents(reference_note, 9) is none)
 
   for note, cell in cells_of(text) {
@@ -358,7 +350,7 @@ test "each line is as in the model" (
       expect cell == "free"
     } else if expected.cents(9, note) is some(up_from_a) {
       offset = up_from_a - 100.0 * F64((note + 3) % 12)
-      expect (number(cell) - offset).abs() < 0.0051
+      expect (read_number(cell) - offset).abs() < 0.0051
     } else {
       expect cell == "no offset"
     }
@@ -368,40 +360,36 @@ test "each line is as in the model" (
 // Rule 9.
 test "a meter that's set as shown gives the tuning in the report" (
   lines: [model.Line; 6],
-  reference_note: Note,
-  hertz: Hertz,
+  reference: Reference,
 ) {
-  wishes = model.sheet_text(with_fifths(lines, 12))
-  plan = sheet.parse("{wishes}pitch {note_name(reference_note)} {hertz}")
-  solved = tuning.solve(plan.wishes)
-  text = report(solved, plan.reference)
-  table_text = scale.report(solved, plan.reference)
+  wishes = solvable_sheet(with_fifths(lines, 12), reference)
+  (text, table_text) = (run_on(report, wishes), run_on(scale.report, wishes))
   shown = table_text.lines()[3..15].map(row => "{row.cut_last(' ').1 else ""}")
   expect text.starts_with("Set the meter to A = {shown[9]} Hz.")
   expect text.split_text("\n\n")[2..] == table_text.split_text("\n\n")[2..]
 
   for note, cell in cells_of(text) {
     // A's frequency, the offset and the report's figure may each be off by half a hundredth.
-    cents = 100.0 * F64(note - 9) + number(cell)
-    lowest = (number(shown[9]) - 0.0051) * F64(2).pow((cents - 0.0051) / 1200.0)
-    highest = (number(shown[9]) + 0.0051) * F64(2).pow((cents + 0.0051) / 1200.0)
-    expect lowest - 0.0051 <= number(shown[note]) <= highest + 0.0051
+    cents = 100.0 * F64(note - 9) + read_number(cell)
+    lowest = (read_number(shown[9]) - 0.0051) * F64(2).pow((cents - 0.0051) / 1200.0)
+    highest = (read_number(shown[9]) + 0.0051) * F64(2).pow((cents + 0.0051) / 1200.0)
+    expect lowest - 0.0051 <= read_number(shown[note]) <= highest + 0.0051
   }
 }
 
 // Rule 9.
 test "the frequency on the pitch line changes only the first line and its own warning" (
   lines: [model.Line; 6],
-  reference_note: Note,
   fifths: model.Key,
-  hertz: Hertz,
+  reference: Reference,
 ) {
-  start = "{model.sheet_text(with_fifths(lines, fifths + 1))}pitch {note_name(reference_note)}"
-  warning = warnings.pitch_warning(Reference { note: reference_note, hertz })
+  wishes = with_fifths(lines, fifths + 1)
+  warning = warnings.pitch_warning(reference)
 
   // 360 Hz is less than half an octave from every key, so it gets no warning.
-  blocks = report_of("{start} 360").split_text("\n\n")
+  blocks = run_on(report, solvable_sheet(wishes, Reference { ..reference, hertz: 360.0 }))
+    .split_text("\n\n")
   block = warning + (blocks.get(2) else "")
   expected = blocks[1].lines() + if block.is_empty() { [] } else { [""] + block.lines() }
-  expect report_of("{start} {hertz}").lines()[1..] == [""] + expected
+  expect run_on(report, solvable_sheet(wishes, reference)).lines()[1..] == [""] + expected
 }

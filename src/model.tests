@@ -143,17 +143,3 @@ pub fn without_clashes(lines: [Line]) -> List<Line> {
 
   kept
 }
-
-// Reads an exact form, such as 2^-1 * 5^(3/4), and returns its size in cents.
-pub fn cents_of_form(form: Str) -> F64 {
-  var octaves = 0.0
-  for factor in form.split_text(" * ") {
-    (prime, power) = factor.cut('^')
-    (above, below) = (power else "1").trim_prefix("(").trim_suffix(")").cut('/')
-    octaves += number(prime).log2() * number(above) / number(below else "1")
-  }
-
-  1200.0 * octaves
-}
-
-fn number(text: Str) -> F64 { text.to_float() else panic("'{text}' isn't a number") }

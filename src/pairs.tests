@@ -1,11 +1,9 @@
+import ./helpers { read_note, run_on }
 import ./sheet
 
-fn note(name: Str) -> Note {
-  keyboard.parse_note(name) else panic("'{name}' isn't a note")
-}
-
 fn ratio_of(left: Str, right: Str, text: Str) -> Text {
-  found = harmonics_of(note(left), note(right), sheet.parse(text).wishes) else return "none"
+  found =
+    harmonics_of(read_note(left), read_note(right), sheet.parse(text).wishes) else return "none"
   "{found}"
 }
 
@@ -43,13 +41,9 @@ test "the first wish that can be heard gives the ratio" {
   expect ratio_of("C", "E", "equal C-E=81/64 D-A\npure C-E=9/7") == "9/7"
 }
 
-fn pairs_of(text: Str) -> List<Pair> {
-  plan = sheet.parse(text)
-  usable(tuning.solve(plan.wishes), plan.reference)
-}
-
 fn beats_of(from: Str, to: Str, text: Str) -> Beats? {
-  pairs_of(text).first_where(pair => pair.from == note(from) and pair.to == note(to))?.beats
+  run_on(usable, text)
+    .first_where(pair => pair.from == read_note(from) and pair.to == read_note(to))?.beats
 }
 
 test "a pair beats at the difference of its harmonics, in either order" {
@@ -62,7 +56,7 @@ test "a pair beats at the difference of its harmonics, in either order" {
 }
 
 test "free notes make no pair, even if they're tied to each other" {
-  expect pairs_of("pure C-G D-A").map(pair => (pair.from, pair.to)) == [(2, 9), (9, 2)]
+  expect run_on(usable, "pure C-G D-A").map(pair => (pair.from, pair.to)) == [(2, 9), (9, 2)]
 }
 
 test "a pair is pure only at the ratio that it's counted against" {

@@ -1,14 +1,9 @@
+import ./helpers { Solutions, both_solutions, read_number, run_on }
 import ./model
-import ./sheet
-
-fn report_of(text: Str) -> Text {
-  plan = sheet.parse(text)
-  report(tuning.solve(plan.wishes), plan.reference)
-}
 
 // The cents are the published ones.
 test "Werckmeister III" {
-  expect report_of("equal C-G-D-A B-F#\npure A-E-B F#-C#-G#-Eb-Bb-F-C") == """
+  expect run_on(report, "equal C-G-D-A B-F#\npure A-E-B F#-C#-G#-Eb-Bb-F-C") == """
     A is 440 Hz. Exact forms and cents are from C.
 
     Note  Exact form         Cents      Hz
@@ -29,7 +24,7 @@ test "Werckmeister III" {
 }
 
 test "if C is free, notes are measured from the one whose pitch is given" {
-  expect report_of("pure C-G D-A-E\npitch D 300") == """
+  expect run_on(report, "pure C-G D-A-E\npitch D 300") == """
     D is 300 Hz. Exact forms and cents are from D.
 
     Note  Exact form              Cents      Hz
@@ -51,34 +46,35 @@ test "if C is free, notes are measured from the one whose pitch is given" {
     """
 }
 
-expect report_of("pitch C 261.625").starts_with("C is 261.625 Hz. ")
-expect report_of("pure D-A").contains("\nD     2 * 3^-1    -701.96  293.33\n")
+expect run_on(report, "pitch C 261.625").starts_with("C is 261.625 Hz. ")
+expect run_on(report, "pure D-A").contains("\nD     2 * 3^-1    -701.96  293.33\n")
 
 test "notes that meet or cross are pointed out" {
   // The first three steps make exactly an octave, and the second three make a little less.
-  expect report_of("pure Eb-F#-A=7/6 A-E=72/49")
+  expect run_on(report, "pure Eb-F#-A=7/6 A-E=72/49")
     .ends_with("E isn't higher than the Eb to its left.\n")
-  expect report_of("pure B-D-F=7/6 F-C=22/15").ends_with("C isn't higher than the B to its left.\n")
-  expect not report_of("pure C-E C-Eb").contains("Warning")
+  expect run_on(report, "pure B-D-F=7/6 F-C=22/15")
+    .ends_with("C isn't higher than the B to its left.\n")
+  expect not run_on(report, "pure C-E C-Eb").contains("Warning")
 }
 
 test "notes that cross over a free key are pointed out" {
   // Five very narrow steps leave E below D, and Eb is free.
-  expect report_of("pure D-F-G#-B=22/19 B-C#=12/11 C#-E=22/19")
+  expect run_on(report, "pure D-F-G#-B=22/19 B-C#=12/11 C#-E=22/19")
     .ends_with("\n\nWarning: E isn't higher than the D to its left.\n")
 
   // The same, a sixth higher, where the free key is the next octave's C.
-  expect report_of("pure B-D-F-G#=22/19 G#-Bb=12/11 Bb-C#=22/19")
+  expect run_on(report, "pure B-D-F-G#=22/19 G#-Bb=12/11 Bb-C#=22/19")
     .ends_with("\n\nWarning: C# isn't higher than the B to its left.\n")
 
   // Here there are three free keys between the two. The shared error is 97 cents narrow.
-  expect report_of("pure F#-G#=12/11\nequal F#-G#=15/13 C-F=13/10 F-B=11/8 B-E=13/10")
+  expect run_on(report, "pure F#-G#=12/11\nequal F#-G#=15/13 C-F=13/10 F-B=11/8 B-E=13/10")
     .ends_with("\n\nWarning: E isn't higher than the C to its left.\n")
 }
 
 test "a note is only compared with the nearest one that it's tied to" {
   // Both D and Eb end up below C#.
-  warnings = report_of("pure C#-E-G-Bb=22/19 Bb-C-D=12/11 C-Eb=22/19").split_text("Warning: ")
+  warnings = run_on(report, "pure C#-E-G-Bb=22/19 Bb-C-D=12/11 C-Eb=22/19").split_text("Warning: ")
   expect warnings[1..] == ["D isn't higher than the C# to its left.\n"]
 }
 
@@ -100,23 +96,23 @@ test "notes are warned of just if they cross, however slightly" {
 
   crossed = template.replace("<Eb>", higher).replace("<E>", lower)
   in_order = template.replace("<Eb>", lower).replace("<E>", higher)
-  expect report_of(crossed).contains("E isn't higher than the Eb")
-  expect not report_of(in_order).contains("Warning")
+  expect run_on(report, crossed).contains("E isn't higher than the Eb")
+  expect not run_on(report, in_order).contains("Warning")
 }
 
 test "a free note is shown from the lowest note that it's tied to" {
-  expect report_of("pure Eb-Bb").contains("\nBb    free, at Eb * 2^-1 * 3\n")
-  expect report_of("pure Eb-G-Bb").contains("\nBb    free, at Eb * 2^-1 * 3\n")
-  expect report_of("pure Bb-B=16/15").contains("\nB     free, at Bb * 2^4 * 3^-1 * 5^-1\n")
+  expect run_on(report, "pure Eb-Bb").contains("\nBb    free, at Eb * 2^-1 * 3\n")
+  expect run_on(report, "pure Eb-G-Bb").contains("\nBb    free, at Eb * 2^-1 * 3\n")
+  expect run_on(report, "pure Bb-B=16/15").contains("\nB     free, at Bb * 2^4 * 3^-1 * 5^-1\n")
 }
 
 test "each row is free or has a frequency, as in the model" (
   lines: [model.Line; 5],
   reference_note: Note,
 ) {
-  kept = model.without_clashes(lines)
-  expected = model.solve(model.items(kept)) else panic("the clashes were left out")
-  rows = report_of("{model.sheet_text(kept)}pitch {note_name(reference_note)} 400").lines()
+  Solutions { solved, reference, expected, .. } =
+    both_solutions(lines, Reference { note: reference_note, hertz: 400.0 })
+  rows = report(solved, reference).lines()
   for note in 0..12 {
     row = rows[3 + note]
     cells = row.words().list()
@@ -135,20 +131,32 @@ fn cents_between(expected: model.System, from: Note, to: Note) -> F64? {
   (try expected.cents(from, to)) - if to < from { 1200.0 } else { 0.0 }
 }
 
+// Reads an exact form, such as 2^-1 * 5^(3/4), and returns its size in cents.
+fn cents_of_form(form: Str) -> F64 {
+  var octaves = 0.0
+  for factor in form.split_text(" * ") {
+    (prime, power) = factor.cut('^')
+    (above, below) = (power else "1").trim_prefix("(").trim_suffix(")").cut('/')
+    octaves += read_number(prime).log2() * read_number(above) / read_number(below else "1")
+  }
+
+  1200.0 * octaves
+}
+
 test "each exact form reads back as the model's distance" (
   lines: [model.Line; 7],
   reference_note: Note,
 ) {
-  kept = model.without_clashes(lines)
-  expected = model.solve(model.items(kept)) else panic("the clashes were left out")
-  rows = report_of("{model.sheet_text(kept)}pitch {note_name(reference_note)} 400").lines()
+  Solutions { solved, reference, expected, .. } =
+    both_solutions(lines, Reference { note: reference_note, hertz: 400.0 })
+  rows = report(solved, reference).lines()
   origin = if expected.cents(reference_note, 0) is none { reference_note } else { 0 }
   expect rows[0].ends_with(" are from {note_name(origin)}.")
 
   for note in 0..12 {
     cells = rows[3 + note].split_text("  ").map(cell => cell.trim()).filter(cell => cell != "")
     if cents_between(expected, origin, note) is some(cents) {
-      expect (model.cents_of_form(cells[1]) - cents).abs() < 0.00001
+      expect (cents_of_form(cells[1]) - cents).abs() < 0.00001
       expect cells[2].to_float() is some(shown) and (shown - cents).abs() < 0.0051
       continue
     }
@@ -160,7 +168,7 @@ test "each exact form reads back as the model's distance" (
     } else {
       expect cells[1].strip_prefix("free, at {note_name(lowest)} * ") is some(form)
         and expected.cents(lowest, note) is some(cents)
-        and (model.cents_of_form(form) - cents).abs() < 0.00001
+        and (cents_of_form(form) - cents).abs() < 0.00001
     }
   }
 }
@@ -168,8 +176,7 @@ test "each exact form reads back as the model's distance" (
 test "there's a warning just if two notes are out of order, and it's true" (
   lines: [model.Line; 10],
 ) {
-  kept = model.without_clashes(lines)
-  expected = model.solve(model.items(kept)) else panic("the clashes were left out")
+  Solutions { solved, reference, expected, .. } = both_solutions(lines)
   var true_warnings = List<Text>()
   for left in 0..12 {
     for right in 0..12 {
@@ -181,7 +188,7 @@ test "there's a warning just if two notes are out of order, and it's true" (
     }
   }
 
-  rows = report_of(model.sheet_text(kept)).lines()
+  rows = report(solved, reference).lines()
   warnings = rows.filter(row => row.starts_with("Warning") and not row.contains(" mixes "))
   expect warnings.is_empty() == true_warnings.is_empty()
   expect warnings.all(warning => true_warnings.has(warning))

@@ -1,13 +1,9 @@
+import ./helpers { Solutions, both_solutions, read_note, read_number, run_on, solvable_sheet }
 import ./model
 import ./pairs { Harmonic, Harmonics }
+import ./reference { Hertz }
 import ./scale
-import ./sheet
 import ./steps_model
-
-fn report_of(text: Str) -> Text {
-  plan = sheet.parse(text)
-  report(tuning.solve(plan.wishes), plan.reference)
-}
 
 fn pair(from: Note, to: Note, beats: Beats, numerator: Harmonic = 3) -> Pair {
   Pair { from, to, ratio: Harmonics { numerator, denominator: 2 }, beats }
@@ -46,7 +42,7 @@ test "a step's other pairs are its checks, in the order in which their notes wer
 }
 
 test "Werckmeister III is set by its pure pairs, and then by the slowest" {
-  expect report_of("equal C-G-D-A B-F#\npure A-E-B\npure F#-C#-G#-Eb-Bb-F-C") == """
+  expect run_on(report, "equal C-G-D-A B-F#\npure A-E-B\npure F#-C#-G#-Eb-Bb-F-C") == """
     Notes are in the octave from middle C. Beats are per second.
 
     Set A to 440.00 Hz
@@ -74,7 +70,7 @@ test "Werckmeister III is set by its pure pairs, and then by the slowest" {
 }
 
 test "meantone is set by its pure thirds and slowest fifths" {
-  expect report_of("equal Eb-Bb-F-C-G-D-A-E-B-F#-C#-G#\npure C-E\npitch A 415") == """
+  expect run_on(report, "equal Eb-Bb-F-C-G-D-A-E-B-F#-C#-G#\npure C-E\npitch A 415") == """
     Notes are in the octave from middle C. Beats are per second.
 
     Set A to 415.00 Hz
@@ -111,7 +107,7 @@ test "meantone is set by its pure thirds and slowest fifths" {
 }
 
 test "a pair is counted against a wish that can be heard, or else the usual ratio" {
-  expect report_of("pure A-G=7/4 A-C=7/6 F-A=81/64\npure A-E F#-A=14/12 Eb-Bb") == """
+  expect run_on(report, "pure A-G=7/4 A-C=7/6 F-A=81/64\npure A-E F#-A=14/12 Eb-Bb") == """
     Notes are in the octave from middle C. Beats are per second.
 
     Set A to 440.00 Hz
@@ -127,7 +123,7 @@ test "a pair is counted against a wish that can be heard, or else the usual rati
 }
 
 test "a note that's fixed only through a free one is set by frequency" {
-  expect report_of("equal A-E B-E\npure B-F#\npitch A 415") == """
+  expect run_on(report, "equal A-E B-E\npure B-F#\npitch A 415") == """
     Notes are in the octave from middle C. Beats are per second.
 
     Set A to 415.00 Hz
@@ -142,7 +138,7 @@ test "a note that's fixed only through a free one is set by frequency" {
 }
 
 test "a pair that's all but pure has no direction, and isn't called pure" {
-  expect report_of("pure C-G=3000000001/2000000000 C-E\npitch C 256") == """
+  expect run_on(report, "pure C-G=3000000001/2000000000 C-E\npitch C 256") == """
     Notes are in the octave from middle C. Beats are per second.
 
     Set C to 256.00 Hz
@@ -156,7 +152,7 @@ test "a pair that's all but pure has no direction, and isn't called pure" {
 }
 
 test "12.00 beats can be counted, and 12.01 can't" {
-  expect report_of("pure E-A=440/327 D-A=132000/89201") == """
+  expect run_on(report, "pure E-A=440/327 D-A=132000/89201") == """
     Notes are in the octave from middle C. Beats are per second.
 
     Set A to 440.00 Hz
@@ -169,7 +165,7 @@ test "12.00 beats can be counted, and 12.01 can't" {
 }
 
 test "the free notes and the warnings follow the steps" {
-  expect report_of("pure A-C=11/9 A-E=22/15 C#-E=11/9\npure A-Eb=11/8 A-G=7/4") == """
+  expect run_on(report, "pure A-C=11/9 A-E=22/15 C#-E=11/9\npure A-Eb=11/8 A-G=7/4") == """
     Notes are in the octave from middle C. Beats are per second.
 
     Set A to 440.00 Hz
@@ -187,7 +183,7 @@ test "the free notes and the warnings follow the steps" {
 }
 
 test "a C fork's pitch is solved as it stands, with a warning" {
-  expect report_of("equal C-G-D-A B-F#\npure A-E-B F#-C#-G#-Eb-Bb-F-C\npitch C 523.3\n") == """
+  expect run_on(report, "equal C-G-D-A B-F#\npure A-E-B F#-C#-G#-Eb-Bb-F-C\npitch C 523.3\n") == """
     Notes are in the octave from middle C. Beats are per second.
 
     Set C to 523.30 Hz
@@ -213,7 +209,7 @@ test "a C fork's pitch is solved as it stands, with a warning" {
 }
 
 // At the lowest pitch hardly any pair is too fast, and at the highest most are.
-table Pitch | hertz: F64 {
+table Pitch | hertz: Hertz {
   low       | 20.0
   middle    | 256.0
   concert   | 440.0
@@ -225,21 +221,14 @@ test "the steps are those of the model" (
   reference_note: Note,
   pitch: Pitch,
 ) {
-  kept = model.without_clashes(lines)
-  items = model.items(kept)
-  solved = model.solve(items) else panic("the clashes were left out")
-  text = report_of("{model.sheet_text(kept)}pitch {note_name(reference_note)} {pitch.hertz}")
+  Solutions { kept, solved, reference, expected } =
+    both_solutions(lines, Reference { note: reference_note, hertz: pitch.hertz })
+  text = report(solved, reference)
   printed = text.split_text("\n\n")[1].lines().map(line => {
     if line.ends_with(" Hz") { line.words().list()[..3].join(" ") } else { "{line}" }
   })
 
-  expect printed == steps_model.lines(items, solved, reference_note, pitch.hertz)
-}
-
-fn number(word: Str) -> F64 { word.to_float() else panic("'{word}' isn't a number") }
-
-fn key(word: Str) -> Note {
-  keyboard.parse_note(word.trim_suffix(",")) else panic("'{word}' isn't a note")
+  expect printed == steps_model.lines(model.items(kept), expected, reference_note, pitch.hertz)
 }
 
 // Does as a sheet says, and returns each note's frequency, with how far off the sheet's rounding
@@ -247,26 +236,26 @@ fn key(word: Str) -> Note {
 fn follow(text: Str) -> Map<Note, (F64, F64)> {
   var organ = Map<Note, (F64, F64)>()
   for line in text.lines() {
-    words = line.words().list()
-    if line.starts_with("  check") { expect organ.has(key(words[2])) }
+    words = line.words().map(word => word.trim_suffix(","))
+    if line.starts_with("  check") { expect organ.has(read_note(words[2])) }
     if not line.starts_with("Set") { continue }
 
-    note = key(words[1])
+    note = read_note(words[1])
     expect not organ.has(note)
     if words[2] == "to" {
-      organ[note] = (number(words[3]), 0.0051)
+      organ[note] = (read_number(words[3]), 0.0051)
       continue
     }
 
-    from = key(words[3])
+    from = read_note(words[3])
     (hertz, slack) = organ.get(from) else panic("{line}: that note isn't set")
-    terms = words[4].trim_suffix(":").split('/').map(term => number(term))
+    terms = words[4].trim_suffix(":").split('/').map(term => read_number(term))
     (theirs, mine) = if from < note { (terms[0], terms[1]) } else { (terms[1], terms[0]) }
     (beats, rounding) = match words[5] {
       "pure" => (0.0, 0.0)
       "under" => (0.0, 0.01)
-      "raise" => (number(words[7]), 0.0051)
-      "lower" => (-number(words[7]), 0.0051)
+      "raise" => (read_number(words[7]), 0.0051)
+      "lower" => (-read_number(words[7]), 0.0051)
       else => panic("{line}: that's no instruction")
     }
 
@@ -282,17 +271,14 @@ test "following the steps gives the tuning in the report" (
   reference_note: Note,
   pitch: Pitch,
 ) {
-  wishes = model.sheet_text(model.without_clashes(lines))
-  plan = sheet.parse("{wishes}pitch {note_name(reference_note)} {pitch.hertz}")
-  solved = tuning.solve(plan.wishes)
-  text = report(solved, plan.reference)
+  wishes = solvable_sheet(lines, Reference { note: reference_note, hertz: pitch.hertz })
+  (text, table_text) = (run_on(report, wishes), run_on(scale.report, wishes))
   organ = follow(text)
-  table_text = scale.report(solved, plan.reference)
   for note in 0..12 {
     cells = table_text.lines()[3 + note].words().list()
     if organ.get(note) is some((hertz, slack)) {
       shown = cells[cells.size - 1]
-      expect (hertz - number(shown)).abs() <= slack + 0.0051
+      expect (hertz - read_number(shown)).abs() <= slack + 0.0051
       if text.contains("Set {cells[0]} to") {
         expect text.contains("Set {cells[0]} to {shown} Hz\n")
       }

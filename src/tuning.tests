@@ -1,7 +1,6 @@
+import ./helpers { tuning_of }
 import ./model
 import ./sheet
-
-fn solved(text: Str) -> Tuning { solve(sheet.parse(text).wishes) }
 
 // The exact form of each note above C, or "free".
 fn forms(tuning: Tuning) -> List<Text> {
@@ -11,33 +10,33 @@ fn forms(tuning: Tuning) -> List<Text> {
 }
 
 test "twelve equal fifths are equal temperament" {
-  expect forms(solved("equal C-G-D-A-E-B-F#-C#-G#-Eb-Bb-F-C")).join(" ")
+  expect forms(tuning_of("equal C-G-D-A-E-B-F#-C#-G#-Eb-Bb-F-C")).join(" ")
     == "1 2^(1/12) 2^(1/6) 2^(1/4) 2^(1/3) 2^(5/12) 2^(1/2) 2^(7/12) 2^(2/3) 2^(3/4) 2^(5/6) "
       + "2^(11/12)"
 }
 
 test "eleven equal fifths and a pure third are quarter-comma meantone" {
-  found = forms(solved("equal Eb-Bb-F-C-G-D-A-E-B-F#-C#-G#\npure C-E"))
+  found = forms(tuning_of("equal Eb-Bb-F-C-G-D-A-E-B-F#-C#-G#\npure C-E"))
   expect found[7] == "5^(1/4)" and found[2] == "2^-1 * 5^(1/2)" and found[8] == "2^-4 * 5^2"
 }
 
 test "notes that aren't tied to C are free, though the step between two of them needn't be" {
-  tuning = solved("pure C-G D-F#")
+  tuning = tuning_of("pure C-G D-F#")
   expect forms(tuning).count(form => form == "free") == 10
   expect tuning.size(Interval { from: 2, to: 6 }) is some(third) and "{third}" == "2^-2 * 5"
 }
 
-expect forms(solved("")).count(form => form == "free") == 11
-expect forms(solved("equal C-G-D"))[7] == "free"
-expect forms(solved("equal C-G G-C"))[7] == "2^-1 * 3"
-expect forms(solved("pure C-G C-G G-C\nequal C-G C-G"))[7] == "2^-1 * 3"
+expect forms(tuning_of("")).count(form => form == "free") == 11
+expect forms(tuning_of("equal C-G-D"))[7] == "free"
+expect forms(tuning_of("equal C-G G-C"))[7] == "2^-1 * 3"
+expect forms(tuning_of("pure C-G C-G G-C\nequal C-G C-G"))[7] == "2^-1 * 3"
 
 test "a pure third can't span four pure fifths" {
-  expect solved("pure C-G-D-A-E\npure C-E F-C") fails Clash { at: 4, .. }
+  expect tuning_of("pure C-G-D-A-E\npure C-E F-C") fails Clash { at: 4, .. }
 }
 
 test "wishes that miss by under a millionth of a cent still clash" {
-  expect solved("pure C-G C-G=3000000001/2000000000") fails Clash { at: 1, .. }
+  expect tuning_of("pure C-G C-G=3000000001/2000000000") fails Clash { at: 1, .. }
 }
 
 fn expect_same_as_model(lines: [model.Line]) -> Bool {
