@@ -1,8 +1,9 @@
 import ./helpers { Solutions, both_solutions, tuning_of }
 import ./model
+import ./samples { meantone, werckmeister }
 
 test "quarter-comma meantone leaves the error to its wolf" {
-  expect report(tuning_of("equal Eb-Bb-F-C-G-D-A-E-B-F#-C#-G#\npure C-E")) == """
+  expect report(tuning_of(meantone)) == """
     Cents from pure, where + is wide and - is narrow:
 
     From   Fifth  Major third  Minor third
@@ -41,7 +42,7 @@ test "quarter-comma meantone leaves the error to its wolf" {
 }
 
 test "fifths with the same error are listed together, and the pure ones last" {
-  expect leftover(tuning_of("equal C-G-D-A B-F#\npure A-E-B F#-C#-G#-Eb-Bb-F-C")).lines()[2..] == [
+  expect leftover(tuning_of(werckmeister)).lines()[2..] == [
     "  5.87 cents narrow (1/4 of the Pythagorean comma):",
     "    C-G G-D D-A B-F#",
     "  pure:",

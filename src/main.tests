@@ -3,12 +3,11 @@ import server/scenarios { CommandResult, run_command, start_command, write_file 
 import ./helpers { run_on, solvable_sheet }
 import ./model
 import ./reference { Reference }
+import ./samples { LineEnd, eleven_fifths, meantone_at_415, werckmeister }
 import ./warnings
 
-const meantone = "equal Eb-Bb-F-C-G-D-A-E-B-F#-C#-G#\npure C-E\npitch A 415\n"
-
 fn with_tool(scene: fn()) {
-  scenarios.run(main, autostart: false, files: [("meantone", meantone)], scene)
+  scenarios.run(main, autostart: false, files: [("meantone", meantone_at_415)], scene)
 }
 
 test "wishes come from a file or from standard input" with scenarios {
@@ -17,8 +16,8 @@ test "wishes come from a file or from standard input" with scenarios {
     expect result.exit_code == 0 and result.stderr == ""
     expect result.stdout.contains("\nG     5^(1/4)          696.58  371.19\n")
     expect result.stdout.contains("\nThe worst intervals:\n  Fifth, 35.68 cents wide")
-    expect run_command("", input: meantone) == result
-    expect run_command("-", input: meantone) == result
+    expect run_command("", input: meantone_at_415) == result
+    expect run_command("-", input: meantone_at_415) == result
   })
 }
 
@@ -235,21 +234,8 @@ test "a comment that was saved as Windows-1252 is still a comment" with scenario
   })
 }
 
-const line_ends: List<Text> = [
-  "\n",
-  "\r\n",
-  "\r",
-  "\u{b}",
-  "\u{c}",
-  "\u{85}",
-  "\u{2028}",
-  "\u{2029}",
-]
-
-type EndIndex = Int where 0 <= it < 8
-
 // Part of a comment. The last two are what's left of a line end that has lost a byte.
-type Piece = byte(u8) | char(Char) | head(EndIndex) | tail(EndIndex)
+type Piece = byte(u8) | char(Char) | head(LineEnd) | tail(LineEnd)
 
 // Joins the pieces, but for any that would end the line.
 fn comment_of(pieces: [Piece]) -> List<u8> {
@@ -258,11 +244,11 @@ fn comment_of(pieces: [Piece]) -> List<u8> {
     longer = match piece {
       :byte(byte) => concat([comment, [byte]])
       :char(char) => concat([comment, "{char}"])
-      :head(end) => concat([comment, line_ends[end].bytes[..line_ends[end].size - 1]])
-      :tail(end) => concat([comment, line_ends[end].bytes[1..]])
+      :head(end) => concat([comment, end.characters.bytes[..end.characters.size - 1]])
+      :tail(end) => concat([comment, end.characters.bytes[1..]])
     }
 
-    if not line_ends.any(end => longer.contains(end)) { comment = longer }
+    if not LineEnd.all.any(end => longer.contains(end.characters)) { comment = longer }
   }
 
   comment
@@ -270,14 +256,14 @@ fn comment_of(pieces: [Piece]) -> List<u8> {
 
 // Rule 7. No comment here can look like a sharp.
 test "whatever bytes the comments hold, a tuning, a circle or a mistake stays the same" (
-  comments: [(List<Piece>, EndIndex); 4],
+  comments: [(List<Piece>, LineEnd); 4],
 ) with scenarios {
   last_line = each("pure C-E #:", "pure C-E-G#-C #:", "pure C-H #")
   var plain = List<u8>(), commented = List<u8>()
   for at, line in ["#", "equal C-G D-A C-F-Bb #", "pitch A 415 #", last_line] {
     (pieces, end) = comments[at]
     plain.extend("{line}\n")
-    commented.append(concat([line, comment_of(pieces), line_ends[end]]))
+    commented.append(concat([line, comment_of(pieces), end.characters]))
   }
 
   with_tool(() => {
@@ -325,8 +311,7 @@ test "a refusal names a character that may look like another" with scenarios {
 test "a space before a sharp is a mistake in the sheet" with scenarios {
   with_tool(() => {
     advice = "the # after 'A-C' looks like a sharp, so remove the space before it, or the comment"
-    expect run_command("", input: "equal Eb-Bb-F-C-G-D-A-E-B-F#-C#-G#\npure A-C # \n")
-      == refusal("line 2: {advice}")
+    expect run_command("", input: "{eleven_fifths}pure A-C # \n") == refusal("line 2: {advice}")
     expect run_command("--beats", input: "pure A-C\u{2009}#-F\n") == refusal("line 1: {advice}")
   })
 }
@@ -351,7 +336,7 @@ test "what follows from ratios that suit their keys may be any size" with scenar
 
 test "the report for a sheet that's cut short in its pitch has a warning" with scenarios {
   with_tool(() => {
-    result = run_command("", input: "equal C-G-D-A B-F#\npure A-E-B F#-C#-G#-Eb-Bb-F-C\npitch A 44")
+    result = run_command("", input: "{werckmeister}pitch A 44")
     expect result.exit_code == 0 and result.stderr == ""
     expect result.stdout == """
       A is 44 Hz. Exact forms and cents are from C.
@@ -413,10 +398,10 @@ test "the report for a sheet that's cut short in its pitch has a warning" with s
 test "--beats prints the tuner's sheet in place of the report" with scenarios {
   with_tool(() => {
     result = run_command("--beats meantone")
-    expect result == CommandResult { stdout: run_on(steps.report, meantone) }
+    expect result == CommandResult { stdout: run_on(steps.report, meantone_at_415) }
     expect result.stdout.contains("\n\nSet A to 415.00 Hz\nSet F from A, 5/4: pure\n")
     expect run_command("meantone --beats") == result
-    expect run_command("--beats", input: meantone) == result
+    expect run_command("--beats", input: meantone_at_415) == result
   })
 }
 
@@ -458,10 +443,10 @@ test "--beats reads Kirnberger III from -, with mixed line ends and signs" with 
 test "--meter prints the offsets in place of the report" with scenarios {
   with_tool(() => {
     result = run_command("--meter meantone")
-    expect result == CommandResult { stdout: run_on(meter.report, meantone) }
+    expect result == CommandResult { stdout: run_on(meter.report, meantone_at_415) }
     expect result.stdout.starts_with("Set the meter to A = 415.00 Hz. ")
     expect run_command("meantone --meter") == result
-    expect run_command("--meter", input: meantone) == result
+    expect run_command("--meter", input: meantone_at_415) == result
   })
 }
 
@@ -475,7 +460,7 @@ test "free notes aren't a failure with --meter, even if A is one" with scenarios
 
 test "--meter and --beats are refused together, whatever the sheet says" with scenarios {
   with_tool(() => {
-    input = each(meantone, "pure C-E-G#-C\n", "pure C-H\n")
+    input = each(meantone_at_415, "pure C-E-G#-C\n", "pure C-H\n")
     result = run_command(each("--meter --beats", "--beats --meter"), input: input)
     expect result.exit_code == 2 and result.stdout == ""
     expect result.stderr.contains("--meter and --beats can't be given together")
@@ -488,7 +473,7 @@ test "a circle or a mistake gets the same answer with --beats or --meter" with s
       ("pure F-C-G-D-A-E\npure C-E\n", 1),
       ("pure C-G-D-A-E\npure C-E\n", 1),
       ("pure C-E=6/5\n", 2),
-      ("{meantone}pure C-H\n", 2),
+      ("{meantone_at_415}pure C-H\n", 2),
     )
 
     result = run_command(each("--beats", "--meter"), input: input)

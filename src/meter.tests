@@ -2,6 +2,7 @@ import ./helpers {
   Solutions, both_solutions, read_note, read_number, run_on, solvable_sheet, solve_sheet,
 }
 import ./model
+import ./samples { equal_temperament, meantone_at_415, werckmeister }
 import ./scale
 
 // A note's row, with an offset in its exact form.
@@ -24,7 +25,7 @@ test "an offset is from A in the same octave, whichever note's pitch is given" {
 
 test "equal temperament is off by exactly nothing" {
   name = keyboard.note_name(each(0..12))
-  expect exact_row("equal C-G-D-A-E-B-F#-C#-G#-D#-A#-F-C", name) == "1"
+  expect exact_row(equal_temperament, name) == "1"
 }
 
 test "a free note has no offset, even at a fixed distance from a free A" {
@@ -37,7 +38,7 @@ test "if A is free, a fixed note has no offset, but isn't called free" {
 }
 
 test "Werckmeister III" {
-  expect run_on(report, "equal C-G-D-A B-F#\npure A-E-B F#-C#-G#-Eb-Bb-F-C") == """
+  expect run_on(report, werckmeister) == """
     Set the meter to A = 440.00 Hz. Offsets are in cents from equal temperament.
 
     C   +11.73
@@ -57,7 +58,7 @@ test "Werckmeister III" {
 }
 
 test "meantone at A 415" {
-  expect run_on(report, "equal Eb-Bb-F-C-G-D-A-E-B-F#-C#-G#\npure C-E\npitch A 415") == """
+  expect run_on(report, meantone_at_415) == """
     Set the meter to A = 415.00 Hz. Offsets are in cents from equal temperament.
 
     C   +10.26
@@ -77,7 +78,7 @@ test "meantone at A 415" {
 }
 
 test "equal temperament from C has no signs, and narrower lines" {
-  expect run_on(report, "equal C-G-D-A-E-B-F#-C#-G#-D#-A#-F-C\npitch C 261.63") == """
+  expect run_on(report, "{equal_temperament}pitch C 261.63") == """
     Set the meter to A = 440.01 Hz. Offsets are in cents from equal temperament.
 
     C   0.00

@@ -1,4 +1,5 @@
 import ./helpers { read_note, run_on }
+import ./samples { meantone_at_415 }
 import ./sheet
 
 fn ratio_of(left: Str, right: Str, text: Str) -> Text {
@@ -47,12 +48,11 @@ fn beats_of(from: Str, to: Str, text: Str) -> Beats? {
 }
 
 test "a pair beats at the difference of its harmonics, in either order" {
-  meantone = "equal Eb-Bb-F-C-G-D-A-E-B-F#-C#-G#\npure C-E\npitch A 415"
-  expect beats_of("C", "G", meantone) == :counted(231, false)
-  expect beats_of("G", "C", meantone) == :counted(231, false)
-  expect beats_of("C", "F", meantone) == :counted(309, true)
-  expect beats_of("E", "C", meantone) == :pure
-  expect beats_of("Eb", "G#", meantone) is none
+  expect beats_of("C", "G", meantone_at_415) == :counted(231, false)
+  expect beats_of("G", "C", meantone_at_415) == :counted(231, false)
+  expect beats_of("C", "F", meantone_at_415) == :counted(309, true)
+  expect beats_of("E", "C", meantone_at_415) == :pure
+  expect beats_of("Eb", "G#", meantone_at_415) is none
 }
 
 test "free notes make no pair, even if they're tied to each other" {

@@ -1,9 +1,10 @@
 import ./helpers { Solutions, both_solutions, read_number, run_on }
 import ./model
+import ./samples { werckmeister }
 
 // The cents are the published ones.
 test "Werckmeister III" {
-  expect run_on(report, "equal C-G-D-A B-F#\npure A-E-B F#-C#-G#-Eb-Bb-F-C") == """
+  expect run_on(report, werckmeister) == """
     A is 440 Hz. Exact forms and cents are from C.
 
     Note  Exact form         Cents      Hz

@@ -1,5 +1,6 @@
 import unicode
 import ./model
+import ./samples { LineEnd }
 
 fn summary(text: [u8]) -> Text {
   parse(text).wishes.map(wish => "{wish.line} {wish.kind.name} {wish.label()}").join(", ")
@@ -19,18 +20,6 @@ expect summary("pure C-Eb C-F C-Ab C-A C-Eb=7/6")
 
 test "comments, blank lines, tabs and what Windows adds are skipped, but sharps aren't" {
   expect summary("\u{feff}# plan\r\n\r\n\tpure  F#-C# # not B-F#\r\n") == "3 pure F#-C#=3/2"
-}
-
-// Every way to end a line that Unicode has (its Annex 14, on mandatory breaks).
-table LineEnd         | characters: Str {
-  line_feed           | "\n"
-  windows             | "\r\n"
-  carriage_return     | "\r"
-  vertical_tab        | "\u{b}"
-  form_feed           | "\u{c}"
-  next_line           | "\u{85}"
-  line_separator      | "\u{2028}"
-  paragraph_separator | "\u{2029}"
 }
 
 // Every space separator (Zs) that Unicode has, and the tab.

@@ -2,6 +2,7 @@ import ./helpers { Solutions, both_solutions, read_note, read_number, run_on, so
 import ./model
 import ./pairs { Harmonic, Harmonics }
 import ./reference { Hertz }
+import ./samples { meantone_at_415, werckmeister }
 import ./scale
 import ./steps_model
 
@@ -42,7 +43,7 @@ test "a step's other pairs are its checks, in the order in which their notes wer
 }
 
 test "Werckmeister III is set by its pure pairs, and then by the slowest" {
-  expect run_on(report, "equal C-G-D-A B-F#\npure A-E-B\npure F#-C#-G#-Eb-Bb-F-C") == """
+  expect run_on(report, werckmeister) == """
     Notes are in the octave from middle C. Beats are per second.
 
     Set A to 440.00 Hz
@@ -70,7 +71,7 @@ test "Werckmeister III is set by its pure pairs, and then by the slowest" {
 }
 
 test "meantone is set by its pure thirds and slowest fifths" {
-  expect run_on(report, "equal Eb-Bb-F-C-G-D-A-E-B-F#-C#-G#\npure C-E\npitch A 415") == """
+  expect run_on(report, meantone_at_415) == """
     Notes are in the octave from middle C. Beats are per second.
 
     Set A to 415.00 Hz
@@ -183,7 +184,7 @@ test "the free notes and the warnings follow the steps" {
 }
 
 test "a C fork's pitch is solved as it stands, with a warning" {
-  expect run_on(report, "equal C-G-D-A B-F#\npure A-E-B F#-C#-G#-Eb-Bb-F-C\npitch C 523.3\n") == """
+  expect run_on(report, "{werckmeister}pitch C 523.3\n") == """
     Notes are in the octave from middle C. Beats are per second.
 
     Set C to 523.30 Hz

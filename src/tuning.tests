@@ -1,5 +1,6 @@
 import ./helpers { tuning_of }
 import ./model
+import ./samples { equal_temperament, meantone }
 import ./sheet
 
 // The exact form of each note above C, or "free".
@@ -10,13 +11,13 @@ fn forms(tuning: Tuning) -> List<Text> {
 }
 
 test "twelve equal fifths are equal temperament" {
-  expect forms(tuning_of("equal C-G-D-A-E-B-F#-C#-G#-Eb-Bb-F-C")).join(" ")
+  expect forms(tuning_of(equal_temperament)).join(" ")
     == "1 2^(1/12) 2^(1/6) 2^(1/4) 2^(1/3) 2^(5/12) 2^(1/2) 2^(7/12) 2^(2/3) 2^(3/4) 2^(5/6) "
       + "2^(11/12)"
 }
 
 test "eleven equal fifths and a pure third are quarter-comma meantone" {
-  found = forms(tuning_of("equal Eb-Bb-F-C-G-D-A-E-B-F#-C#-G#\npure C-E"))
+  found = forms(tuning_of(meantone))
   expect found[7] == "5^(1/4)" and found[2] == "2^-1 * 5^(1/2)" and found[8] == "2^-4 * 5^2"
 }
 
