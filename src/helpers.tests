@@ -44,3 +44,13 @@ pub fn read_number(word: Str) -> F64 { word.to_float() else panic("'{word}' isn'
 pub fn read_note(name: Str) -> Note {
   keyboard.parse_note(name) else panic("'{name}' isn't a note")
 }
+
+pub fn warnings_in(output: Str) -> List<Text> {
+  output.lines().filter(line => line.contains("Warning")).map(line => "{line}")
+}
+
+// Leaves out the block of warnings, for a test of the figures. src/warnings.tests checks the block.
+pub fn without_warnings(output: Str) -> Text {
+  warnings = warnings_in(output)
+  if warnings.is_empty() { output } else { output.replace("\n{warnings.join("\n")}\n", "") }
+}

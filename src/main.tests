@@ -1,10 +1,7 @@
 // These tests run the real main on a simulated machine.
 import server/scenarios { CommandResult, run_command, start_command, write_file }
-import ./helpers { run_on, solvable_sheet }
-import ./model
-import ./reference { Reference }
+import ./helpers { run_on }
 import ./samples { LineEnd, eleven_fifths, meantone_at_415, werckmeister }
-import ./warnings
 
 fn with_tool(scene: fn()) {
   scenarios.run(main, autostart: false, files: [("meantone", meantone_at_415)], scene)
@@ -479,40 +476,6 @@ test "a circle or a mistake gets the same answer with --beats or --meter" with s
     result = run_command(each("--beats", "--meter"), input: input)
     expect result.exit_code == exit_code
     expect result == run_command("", input: input)
-  })
-}
-
-// The paragraphs of an answer that have a warning in them.
-fn warning_blocks(output: Str) -> List<Text> {
-  output.split_text("\n\n")
-    .filter(block => block.contains("Warning"))
-    .map(block => "{block.trim()}\n")
-}
-
-// Rule 10.
-test "the report, --beats and --meter have the same block of warnings" (
-  lines: [model.Line; 8],
-  reference: Reference,
-) {
-  plan = sheet.parse(solvable_sheet(lines, reference))
-  beats = each(true, false)
-  (report_code, report) = answer(plan, Options { file: none, beats: false, meter: false })
-  (other_code, other) = answer(plan, Options { file: none, beats, meter: not beats })
-  expect report_code == 0 and other_code == 0
-
-  blocks = warning_blocks(report)
-  expect blocks.size <= 1 and warning_blocks(other) == blocks
-  expect blocks.join("")
-    .starts_with(warnings.pitch_warning(reference) + warnings.mix_warnings(plan.wishes))
-}
-
-test "a circle or a refused sheet gets no warning" with scenarios {
-  with_tool(() => {
-    (last_line, exit_code) = each(("pure C-E-G#-C", 1), ("pure C-H", 2))
-    input = "pitch C 523.3\nequal C-G C-F\n{last_line}"
-    result = run_command(each("", "--beats", "--meter"), input: input)
-    expect result.exit_code == exit_code
-    expect warning_blocks(result.stdout + result.stderr) == []
   })
 }
 

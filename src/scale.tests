@@ -50,57 +50,6 @@ test "if C is free, notes are measured from the one whose pitch is given" {
 expect run_on(report, "pitch C 261.625").starts_with("C is 261.625 Hz. ")
 expect run_on(report, "pure D-A").contains("\nD     2 * 3^-1    -701.96  293.33\n")
 
-test "notes that meet or cross are pointed out" {
-  // The first three steps make exactly an octave, and the second three make a little less.
-  expect run_on(report, "pure Eb-F#-A=7/6 A-E=72/49")
-    .ends_with("E isn't higher than the Eb to its left.\n")
-  expect run_on(report, "pure B-D-F=7/6 F-C=22/15")
-    .ends_with("C isn't higher than the B to its left.\n")
-  expect not run_on(report, "pure C-E C-Eb").contains("Warning")
-}
-
-test "notes that cross over a free key are pointed out" {
-  // Five very narrow steps leave E below D, and Eb is free.
-  expect run_on(report, "pure D-F-G#-B=22/19 B-C#=12/11 C#-E=22/19")
-    .ends_with("\n\nWarning: E isn't higher than the D to its left.\n")
-
-  // The same, a sixth higher, where the free key is the next octave's C.
-  expect run_on(report, "pure B-D-F-G#=22/19 G#-Bb=12/11 Bb-C#=22/19")
-    .ends_with("\n\nWarning: C# isn't higher than the B to its left.\n")
-
-  // Here there are three free keys between the two. The shared error is 97 cents narrow.
-  expect run_on(report, "pure F#-G#=12/11\nequal F#-G#=15/13 C-F=13/10 F-B=11/8 B-E=13/10")
-    .ends_with("\n\nWarning: E isn't higher than the C to its left.\n")
-}
-
-test "a note is only compared with the nearest one that it's tied to" {
-  // Both D and Eb end up below C#.
-  warnings = run_on(report, "pure C#-E-G-Bb=22/19 Bb-C-D=12/11 C-Eb=22/19").split_text("Warning: ")
-  expect warnings[1..] == ["D isn't higher than the C# to its left.\n"]
-}
-
-// Each pair of thirds differs by about 1e-16 cents, which is lost in a float's rounding. A sheet's
-// other three steps make exactly an octave, so <Eb> and <E> are those notes' distances from C.
-test "notes are warned of just if they cross, however slightly" {
-  (lower, higher, template) = each(
-    (
-      "3134699929/2531969374",
-      "3033892627/2450544993",
-      "pure C-E=<E> C-D=8/7 D-F#=<Eb> F#-Bb=9/7 Bb-Eb=49/36",
-    ),
-    (
-      "2680968641/2225437259",
-      "2203925280/1829449759",
-      "pure C-Eb=<Eb> C-G=72/49 G-Bb=<E> Bb-C#-E=7/6",
-    ),
-  )
-
-  crossed = template.replace("<Eb>", higher).replace("<E>", lower)
-  in_order = template.replace("<Eb>", lower).replace("<E>", higher)
-  expect run_on(report, crossed).contains("E isn't higher than the Eb")
-  expect not run_on(report, in_order).contains("Warning")
-}
-
 test "a free note is shown from the lowest note that it's tied to" {
   expect run_on(report, "pure Eb-Bb").contains("\nBb    free, at Eb * 2^-1 * 3\n")
   expect run_on(report, "pure Eb-G-Bb").contains("\nBb    free, at Eb * 2^-1 * 3\n")
@@ -172,25 +121,4 @@ test "each exact form reads back as the model's distance" (
         and (cents_of_form(form) - cents).abs() < 0.00001
     }
   }
-}
-
-test "there's a warning just if two notes are out of order, and it's true" (
-  lines: [model.Line; 10],
-) {
-  Solutions { solved, reference, expected, .. } = both_solutions(lines)
-  var true_warnings = List<Text>()
-  for left in 0..12 {
-    for right in 0..12 {
-      if left != right and expected.cents(left, right) is some(cents) and cents < 0.000001 {
-        true_warnings.push(
-          "Warning: {note_name(right)} isn't higher than the {note_name(left)} to its left."
-        )
-      }
-    }
-  }
-
-  rows = report(solved, reference).lines()
-  warnings = rows.filter(row => row.starts_with("Warning") and not row.contains(" mixes "))
-  expect warnings.is_empty() == true_warnings.is_empty()
-  expect warnings.all(warning => true_warnings.has(warning))
 }

@@ -1,5 +1,12 @@
+import server/scenarios { run_command }
+import ./helpers {
+  Solutions, both_solutions, run_on, solvable_sheet, tuning_of, warnings_in, without_warnings,
+}
+import ./main
 import ./model
 import ./sheet
+
+// The pitch.
 
 fn warning_at(pitch: Str) -> Text { pitch_warning(sheet.parse("pitch {pitch}").reference) }
 
@@ -27,6 +34,8 @@ test "each key's warning begins half an octave from its unrounded frequency" {
   expect warning_at("{note_name(note)} {limit - outward}") == ""
   expect warning_at("{note_name(note)} {limit + outward}").contains("usual {usual.to_fixed(2)} Hz")
 }
+
+// An `equal` line that mixes an interval with its inversion.
 
 fn warnings_for(text: Str) -> Text { mix_warnings(sheet.parse(text).wishes) }
 
@@ -74,4 +83,120 @@ test "the mixes are those found by trying every pair" (lines: [[model.Named; 5];
   }
 
   expect mixes_in(text) == expected.join(", ")
+}
+
+// Notes that meet or cross.
+
+// Every warning that a sheet gets, of any kind, without the word that begins it.
+fn warned_of(text: Str) -> List<Text> {
+  warnings_in(run_on(block, text)).map(line => "{line.trim_prefix("Warning: ")}")
+}
+
+test "notes that meet or cross are pointed out" {
+  // The first three steps make exactly an octave, and the second three make a little less.
+  expect warned_of("pure Eb-F#-A=7/6 A-E=72/49") == ["E isn't higher than the Eb to its left."]
+  expect warned_of("pure B-D-F=7/6 F-C=22/15") == ["C isn't higher than the B to its left."]
+  expect warned_of("pure C-E C-Eb") == []
+}
+
+test "notes that cross over a free key are pointed out" {
+  // Five very narrow steps leave E below D, and Eb is free.
+  expect warned_of("pure D-F-G#-B=22/19 B-C#=12/11 C#-E=22/19")
+    == ["E isn't higher than the D to its left."]
+
+  // The same, a sixth higher, where the free key is the next octave's C.
+  expect warned_of("pure B-D-F-G#=22/19 G#-Bb=12/11 Bb-C#=22/19")
+    == ["C# isn't higher than the B to its left."]
+
+  // Here there are three free keys between the two. The shared error is 97 cents narrow.
+  expect warned_of("pure F#-G#=12/11\nequal F#-G#=15/13 C-F=13/10 F-B=11/8 B-E=13/10")
+    == ["E isn't higher than the C to its left."]
+}
+
+test "a note is only compared with the nearest one that it's tied to" {
+  // Both D and Eb end up below C#.
+  expect warned_of("pure C#-E-G-Bb=22/19 Bb-C-D=12/11 C-Eb=22/19")
+    == ["D isn't higher than the C# to its left."]
+}
+
+// Each pair of thirds differs by about 1e-16 cents, which is lost in a float's rounding. A sheet's
+// other three steps make exactly an octave, so <Eb> and <E> are those notes' distances from C.
+test "notes are warned of just if they cross, however slightly" {
+  (lower, higher, template) = each(
+    (
+      "3134699929/2531969374",
+      "3033892627/2450544993",
+      "pure C-E=<E> C-D=8/7 D-F#=<Eb> F#-Bb=9/7 Bb-Eb=49/36",
+    ),
+    (
+      "2680968641/2225437259",
+      "2203925280/1829449759",
+      "pure C-Eb=<Eb> C-G=72/49 G-Bb=<E> Bb-C#-E=7/6",
+    ),
+  )
+
+  crossed = template.replace("<Eb>", higher).replace("<E>", lower)
+  in_order = template.replace("<Eb>", lower).replace("<E>", higher)
+  expect warned_of(crossed) == ["E isn't higher than the Eb to its left."]
+  expect warned_of(in_order) == []
+}
+
+test "crossed notes are warned of just if the model has some, and only those are named" (
+  lines: [model.Line; 10],
+) {
+  Solutions { solved, expected, .. } = both_solutions(lines)
+  var true_warnings = List<Text>()
+  for left in 0..12 {
+    for right in 0..12 {
+      if left != right and expected.cents(left, right) is some(cents) and cents < 0.000001 {
+        true_warnings.push(
+          "Warning: {note_name(right)} isn't higher than the {note_name(left)} to its left."
+        )
+      }
+    }
+  }
+
+  warnings = order_warnings(solved).lines()
+  expect warnings.is_empty() == true_warnings.is_empty()
+  expect warnings.all(warning => true_warnings.has(warning))
+}
+
+// The block of warnings, in the command's answers.
+
+// Rule 10. The report has just these warnings after its notes, and --beats and --meter end with
+// them.
+fn expect_warnings(text: Str, expected: [Text]) {
+  paragraph = if expected.is_empty() { "" } else { "\n{expected.join("\n")}\n" }
+  scenarios.run(main.main, autostart: false, () => {
+    for option in ["", "--beats", "--meter"] {
+      result = run_command(option, input: text)
+      expect result.exit_code == 0 and result.stderr == ""
+      expect warnings_in(result.stdout) == expected
+
+      (notes, _) = result.stdout.cut_text("\nCents from pure")
+      expect notes == without_warnings(notes) + paragraph
+    }
+  })
+}
+
+test "the report, --beats and --meter have the same block of warnings" (
+  lines: [model.Line; 8],
+  reference: Reference,
+) with scenarios {
+  text = solvable_sheet(lines, reference)
+  solved = tuning_of(text)
+
+  // Only the first of these is given the pitch, so its frequency can change no other.
+  expected = pitch_warning(reference) + mix_warnings(solved.granted) + order_warnings(solved)
+  expect_warnings(text, expected.lines().map(line => "{line}"))
+}
+
+test "a circle or a refused sheet gets no warning" with scenarios {
+  scenarios.run(main.main, autostart: false, () => {
+    (last_line, exit_code) = each(("pure C-E-G#-C", 1), ("pure C-H", 2))
+    input = "pitch C 523.3\nequal C-G C-F\n{last_line}"
+    result = run_command(each("", "--beats", "--meter"), input: input)
+    expect result.exit_code == exit_code
+    expect not (result.stdout + result.stderr).contains("Warning")
+  })
 }
