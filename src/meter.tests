@@ -1,5 +1,6 @@
 import ./helpers {
   Solutions, both_solutions, read_note, read_number, run_on, solvable_sheet, solve_sheet,
+  without_warnings,
 }
 import ./model
 import ./samples { equal_temperament, meantone_at_415, werckmeister }
@@ -97,28 +98,9 @@ test "equal temperament from C has no signs, and narrower lines" {
     """
 }
 
-test "Vallotti from C is measured from A" {
-  expect run_on(report, "equal F-C-G-D-A-E-B\npure B-F#-C#-G#-Eb-Bb-F\npitch C 256") == """
-    Set the meter to A = 429.08 Hz. Offsets are in cents from equal temperament.
-
-    C   +5.87
-    C#   0.00
-    D   +1.96
-    Eb  +3.91
-    E   -1.96
-    F   +7.82
-    F#  -1.96
-    G   +3.91
-    G#  +1.96
-    A    0.00
-    Bb  +5.87
-    B   -3.91
-
-    """
-}
-
-test "Vallotti, with comments that aren't sharps and a pitch that's just near enough" {
-  wishes = """
+test "Vallotti is measured from A, however it's written and whichever note's pitch is given" {
+  in_fifths = "equal F-C-G-D-A-E-B\npure B-F#-C#-G#-Eb-Bb-F\npitch C 256"
+  in_fourths_with_comments = """
     #
     equal B-E-A-D-G-C-F #Vallotti
     pure F-Bb-Eb B-F#-C#-G# #
@@ -127,8 +109,9 @@ test "Vallotti, with comments that aren't sharps and a pitch that's just near en
 
     """
 
+  (wishes, hertz) = each((in_fifths, "429.08"), (in_fourths_with_comments, "311.13"))
   expect run_on(report, wishes) == """
-    Set the meter to A = 311.13 Hz. Offsets are in cents from equal temperament.
+    Set the meter to A = {hertz} Hz. Offsets are in cents from equal temperament.
 
     C   +5.87
     C#   0.00
@@ -146,9 +129,10 @@ test "Vallotti, with comments that aren't sharps and a pitch that's just near en
     """
 }
 
-test "a large offset stays with its key, and the warnings follow" {
-  expect run_on(report, "pure Eb-Bb-F-C-G-D-A-E-B-F#-C#-G#=40/27") == """
-    Set the meter to A = 440.00 Hz. Offsets are in cents from equal temperament.
+test "a large offset stays with its key" {
+  (wishes, hertz) = each((samples.narrow_fifths, "440.00"), (samples.every_warning, "581.49"))
+  expect without_warnings(run_on(report, wishes)) == """
+    Set the meter to A = {hertz} Hz. Offsets are in cents from equal temperament.
 
     C    +58.65
     C#   -78.21
@@ -162,12 +146,6 @@ test "a large offset stays with its key, and the warnings follow" {
     A      0.00
     Bb   +97.76
     B    -39.10
-
-    Warning: C# isn't higher than the C to its left.
-    Warning: E isn't higher than the Eb to its left.
-    Warning: F# isn't higher than the F to its left.
-    Warning: G# isn't higher than the G to its left.
-    Warning: B isn't higher than the Bb to its left.
 
     """
 }
@@ -192,8 +170,8 @@ test "free notes are marked, and get no number" {
     """
 }
 
-test "if A is free, the meter can't be set, and the warnings still follow" {
-  expect run_on(report, "pure B-D-F=7/6 F-C=22/15 A-E\npitch C 256") == """
+test "if A is free, the meter can't be set" {
+  expect without_warnings(run_on(report, samples.crossed_with_free_a)) == """
     The meter can't be set. A is free, since the wishes don't tie it to C.
 
     C   no offset
@@ -209,13 +187,11 @@ test "if A is free, the meter can't be set, and the warnings still follow" {
     Bb       free
     B   no offset
 
-    Warning: C isn't higher than the B to its left.
-
     """
 }
 
 test "if A is free, notes that are tied to the reference have no offset" {
-  expect run_on(report, "pure F-C-G A-E\npitch C 523.3\n") == """
+  expect without_warnings(run_on(report, samples.c_fork_with_free_a)) == """
     The meter can't be set. A is free, since the wishes don't tie it to C.
 
     C   no offset
@@ -231,13 +207,11 @@ test "if A is free, notes that are tied to the reference have no offset" {
     Bb       free
     B        free
 
-    Warning: C at 523.3 Hz is far from its usual 261.63 Hz in the octave from middle C.
-
     """
 }
 
-test "fifths that are written downward are solved as fourths, with a warning" {
-  expect run_on(report, "equal C-G-D-A-E-B-F#-C#-G# C-F-Bb-Eb\npure C-E\n") == """
+test "fifths that are written downward are solved as fourths" {
+  expect without_warnings(run_on(report, samples.downward_fifths)) == """
     Set the meter to A = 440.00 Hz. Offsets are in cents from equal temperament.
 
     C   +10.26
@@ -253,13 +227,11 @@ test "fifths that are written downward are solved as fourths, with a warning" {
     Bb   -4.40
     B    -6.84
 
-    Warning: line 1 mixes C-G with C-F. Intervals go up, so narrowing C-F widens F-C.
-
     """
 }
 
-test "a third beside a sixth gets a warning even if they're free, and two tritones don't" {
-  expect run_on(report, "equal A-C# F-A C-Ab\nequal A-Eb=7/5 F#-C=10/7\npure A-C\n") == """
+test "equal lines whose errors are free give no offsets" {
+  expect without_warnings(run_on(report, samples.third_and_sixth)) == """
     Set the meter to A = 440.00 Hz. Offsets are in cents from equal temperament.
 
     C   +15.64
@@ -274,47 +246,6 @@ test "a third beside a sixth gets a warning even if they're free, and two triton
     A     0.00
     Bb    free
     B     free
-
-    Warning: line 1 mixes A-C# with C-Ab. Intervals go up, so narrowing C-Ab widens Ab-C.
-
-    """
-}
-
-test "the pitch is warned of first, then the equal lines, and then crossed notes" {
-  wishes = """
-    pure Eb-Bb-F-C-G-D-A-E-B-F#-C#-G#=40/27
-    equal A#-F-C=40/27 E-A-D=27/20
-    equal C-G-D
-    equal E-C=8/5 B-G
-    equal E-A=27/20 C-G=40/27
-    pitch D# 440
-
-    """
-
-  expect run_on(report, wishes) == """
-    Set the meter to A = 581.49 Hz. Offsets are in cents from equal temperament.
-
-    C    +58.65
-    C#   -78.21
-    D    +19.55
-    Eb  +117.31
-    E    -19.55
-    F    +78.21
-    F#   -58.65
-    G    +39.10
-    G#   -97.76
-    A      0.00
-    Bb   +97.76
-    B    -39.10
-
-    Warning: Eb at 440 Hz is far from its usual 311.13 Hz in the octave from middle C.
-    Warning: line 2 mixes A#-F with E-A. Intervals go up, so narrowing E-A widens A-E.
-    Warning: line 5 mixes E-A with C-G. Intervals go up, so narrowing C-G widens G-C.
-    Warning: C# isn't higher than the C to its left.
-    Warning: E isn't higher than the Eb to its left.
-    Warning: F# isn't higher than the F to its left.
-    Warning: G# isn't higher than the G to its left.
-    Warning: B isn't higher than the Bb to its left.
 
     """
 }
@@ -367,7 +298,7 @@ test "a meter that's set as shown gives the tuning in the report" (
   (text, table_text) = (run_on(report, wishes), run_on(scale.report, wishes))
   shown = table_text.lines()[3..15].map(row => "{row.cut_last(' ').1 else ""}")
   expect text.starts_with("Set the meter to A = {shown[9]} Hz.")
-  expect text.split_text("\n\n")[2..] == table_text.split_text("\n\n")[2..]
+  expect without_warnings(text).lines().size == 14
 
   for note, cell in cells_of(text) {
     // A's frequency, the offset and the report's figure may each be off by half a hundredth.
@@ -379,18 +310,13 @@ test "a meter that's set as shown gives the tuning in the report" (
 }
 
 // Rule 9.
-test "the frequency on the pitch line changes only the first line and its own warning" (
+test "the frequency on the pitch line changes no offset" (
   lines: [model.Line; 6],
   fifths: model.Key,
   reference: Reference,
 ) {
   wishes = with_fifths(lines, fifths + 1)
-  warning = warnings.pitch_warning(reference)
-
-  // 360 Hz is less than half an octave from every key, so it gets no warning.
-  blocks = run_on(report, solvable_sheet(wishes, Reference { ..reference, hertz: 360.0 }))
-    .split_text("\n\n")
-  block = warning + (blocks.get(2) else "")
-  expected = blocks[1].lines() + if block.is_empty() { [] } else { [""] + block.lines() }
-  expect run_on(report, solvable_sheet(wishes, reference)).lines()[1..] == [""] + expected
+  text = run_on(report, solvable_sheet(wishes, reference))
+  at_360 = run_on(report, solvable_sheet(wishes, Reference { ..reference, hertz: 360.0 }))
+  expect without_warnings(text).lines()[1..] == without_warnings(at_360).lines()[1..]
 }

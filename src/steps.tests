@@ -1,4 +1,6 @@
-import ./helpers { Solutions, both_solutions, read_note, read_number, run_on, solvable_sheet }
+import ./helpers {
+  Solutions, both_solutions, read_note, read_number, run_on, solvable_sheet, without_warnings,
+}
 import ./model
 import ./pairs { Harmonic, Harmonics }
 import ./reference { Hertz }
@@ -124,7 +126,7 @@ test "a pair is counted against a wish that can be heard, or else the usual rati
 }
 
 test "a note that's fixed only through a free one is set by frequency" {
-  expect run_on(report, "equal A-E B-E\npure B-F#\npitch A 415") == """
+  expect without_warnings(run_on(report, samples.fifth_and_fourth)) == """
     Notes are in the octave from middle C. Beats are per second.
 
     Set A to 415.00 Hz
@@ -132,8 +134,6 @@ test "a note that's fixed only through a free one is set by frequency" {
     Set B from F#, 4/3: pure
 
     Free, since the wishes don't tie them to A: C C# D Eb E F G G# Bb
-
-    Warning: line 1 mixes A-E with B-E. Intervals go up, so narrowing B-E widens E-B.
 
     """
 }
@@ -165,8 +165,8 @@ test "12.00 beats can be counted, and 12.01 can't" {
     """
 }
 
-test "the free notes and the warnings follow the steps" {
-  expect run_on(report, "pure A-C=11/9 A-E=22/15 C#-E=11/9\npure A-Eb=11/8 A-G=7/4") == """
+test "the free notes follow the steps" {
+  expect without_warnings(run_on(report, samples.crossed_thirds)) == """
     Notes are in the octave from middle C. Beats are per second.
 
     Set A to 440.00 Hz
@@ -178,13 +178,11 @@ test "the free notes and the warnings follow the steps" {
 
     Free, since the wishes don't tie them to A: D F F# G# Bb B
 
-    Warning: C# isn't higher than the C to its left.
-
     """
 }
 
-test "a C fork's pitch is solved as it stands, with a warning" {
-  expect run_on(report, "{werckmeister}pitch C 523.3\n") == """
+test "a C fork's pitch is solved as it stands" {
+  expect without_warnings(run_on(report, samples.c_fork)) == """
     Notes are in the octave from middle C. Beats are per second.
 
     Set C to 523.30 Hz
@@ -203,8 +201,6 @@ test "a C fork's pitch is solved as it stands, with a warning" {
       check with F, 5/4: 7.89 beats (wide)
     Set D from A, 3/2: raise to 5.93 beats (narrow)
       check with G, 4/3: 7.94 beats (wide)
-
-    Warning: C at 523.3 Hz is far from its usual 261.63 Hz in the octave from middle C.
 
     """
 }

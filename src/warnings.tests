@@ -4,6 +4,7 @@ import ./helpers {
 }
 import ./main
 import ./model
+import ./samples
 import ./sheet
 
 // The pitch.
@@ -38,9 +39,6 @@ test "each key's warning begins half an octave from its unrounded frequency" {
 // An `equal` line that mixes an interval with its inversion.
 
 fn warnings_for(text: Str) -> Text { mix_warnings(sheet.parse(text).wishes) }
-
-expect warnings_for("equal C-G-D-A-E-B-F#-C#-G# C-F-Bb-Eb\npure C-E")
-  == "Warning: line 1 mixes C-G with C-F. Intervals go up, so narrowing C-F widens F-C.\n"
 
 test "a mix is shown in her own spelling, without ratios" {
   expect warnings_for("\nequal A#-E#=40/27 D♭-Gb=27/20")
@@ -177,6 +175,57 @@ fn expect_warnings(text: Str, expected: [Text]) {
       expect notes == without_warnings(notes) + paragraph
     }
   })
+}
+
+test "a pitch from another octave, or one that's cut short, is warned of" with scenarios {
+  (text, start) = each(
+    (samples.c_fork, "C at 523.3 Hz is far from its usual 261.63 Hz"),
+    (samples.c_fork_with_free_a, "C at 523.3 Hz is far from its usual 261.63 Hz"),
+    ("{samples.werckmeister}pitch A 44", "A at 44 Hz is far from its usual 440.00 Hz"),
+  )
+
+  expect_warnings(text, ["Warning: {start} in the octave from middle C."])
+}
+
+test "fifths that are written downward are warned of" with scenarios {
+  expect_warnings(samples.downward_fifths, [
+    "Warning: line 1 mixes C-G with C-F. Intervals go up, so narrowing C-F widens F-C.",
+  ])
+
+  expect_warnings(samples.fifth_and_fourth, [
+    "Warning: line 1 mixes A-E with B-E. Intervals go up, so narrowing B-E widens E-B.",
+  ])
+}
+
+test "a third beside a sixth is warned of even if they're free, and two tritones aren't"
+    with scenarios {
+  expect_warnings(samples.third_and_sixth, [
+    "Warning: line 1 mixes A-C# with C-Ab. Intervals go up, so narrowing C-Ab widens Ab-C.",
+  ])
+}
+
+test "crossed notes are warned of beside free ones, even if A is one" with scenarios {
+  expect_warnings(samples.crossed_thirds, ["Warning: C# isn't higher than the C to its left."])
+  expect_warnings(samples.crossed_with_free_a, ["Warning: C isn't higher than the B to its left."])
+}
+
+test "the pitch is warned of first, then the equal lines, and then crossed notes" with scenarios {
+  crossed: List<Text> = [
+    "Warning: C# isn't higher than the C to its left.",
+    "Warning: E isn't higher than the Eb to its left.",
+    "Warning: F# isn't higher than the F to its left.",
+    "Warning: G# isn't higher than the G to its left.",
+    "Warning: B isn't higher than the Bb to its left.",
+  ]
+
+  before_them: List<Text> = [
+    "Warning: Eb at 440 Hz is far from its usual 311.13 Hz in the octave from middle C.",
+    "Warning: line 2 mixes A#-F with E-A. Intervals go up, so narrowing E-A widens A-E.",
+    "Warning: line 5 mixes E-A with C-G. Intervals go up, so narrowing C-G widens G-C.",
+  ]
+
+  expect_warnings(samples.narrow_fifths, crossed)
+  expect_warnings(samples.every_warning, before_them + crossed)
 }
 
 test "the report, --beats and --meter have the same block of warnings" (
