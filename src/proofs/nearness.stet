@@ -1,5 +1,5 @@
 // The lemmas behind the claim that a ratio is accepted just on the keys that are nearest to it.
-part of sheet
+part of nearness
 
 proof fn nearest_is_within_half(numerator: Int, denominator: Int, semitones: Note) {
   require numerator > 0, denominator > 0
