@@ -1,6 +1,7 @@
 // Reads a sheet of wishes. README.md describes the format.
 import unicode
 import ./keyboard { Interval, Note }
+import ./lines { Line }
 import ./nearness { is_near }
 import ./primes { Product, Term }
 import ./reference { Hertz, Reference, concert_pitch }
@@ -56,85 +57,57 @@ fn Problem.message(self) -> Text {
   }
 }
 
+// A sheet that has been read as far as some line.
+type Draft { reference: Reference? = none, wishes: List<Wish> = [] }
+
+// Fails with the mistake of the first line that has one.
 pub fn parse(bytes: [u8]) -> Sheet {
-  var reference: Reference? = none, all_wishes = List<Wish>()
-  for index, content in split_lines(bytes) {
-    line = index + 1
-    unmarked = without_byte_order_marks(content)
-    text = unmarked.utf8_lossy()
-    (body, comment) = cut_comment(text)
+  var draft = Draft {}
+  for index, content in lines.split(bytes) { draft.add_line(index + 1, content) }
+  Sheet { reference: draft.reference else concert_pitch, wishes: take draft.wishes }
+}
 
-    // Decoding changes just the bytes that aren't UTF-8, which only a comment may hold.
-    if not unmarked.starts_with(body) { fail Mistake { line, problem: :not_utf8, odd_char: none } }
+// If a line has several mistakes, the one that's reported is the first of these:
+// 1. A byte outside its comment isn't UTF-8.
+// 2. Its words aren't wishes or a pitch.
+// 3. Its comment looks like a sharp.
+fn Draft.add_line(edit self, line: Int, content: [u8]) {
+  Line { words, comment } = lines.decode(content)
+    else fail Mistake { line, problem: :not_utf8, odd_char: none }
 
-    words = unicode.words(body)
-    [keyword, ..] = words else continue
-    {
-      if Kind.from_name(keyword) is some(kind) {
-        all_wishes.append(parse_wishes(line, kind, words[1..]))
-      } else if keyword == "pitch" {
-        if reference is not none { fail Problem.second_pitch }
-        reference = parse_reference(words[1..])
-      } else {
-        fail Problem.unknown_word(keyword)
-      }
-
-      last_word = words[words.size - 1]
-      if looks_like_sharp(last_word, comment) { fail Problem.stray_sharp(last_word) }
-    } catch problem {
-      fail Mistake { line, problem, odd_char: first_odd_char(words) }
-    }
+  {
+    @add_words(line, words)
+    refuse_stray_sharp(words, comment)
+  } catch problem {
+    fail Mistake { line, problem, odd_char: first_odd_char(words) }
   }
-
-  Sheet { reference: reference else concert_pitch, wishes: all_wishes }
 }
 
-// Splits at every line end that Unicode has. `lines` knows only LF and CR LF, which would let a
-// comment run on over wishes that her editor shows on later lines.
-fn split_lines(bytes: [u8]) -> List<[u8]> {
-  var lines = List<[u8]>(), start = 0, at = 0
-  while at < bytes.size {
-    // Trying every byte means that a broken character can't hide a line end that follows it.
-    if bytes.decode_char(at) is some((char, size)) and is_line_end(char) {
-      lines.push(bytes[start..at])
-      at += if bytes[at..].starts_with("\r\n") { 2 } else { size }
-      start = at
-    } else {
-      at += 1
-    }
+fn Draft.add_words(edit self, line: Int, words: [Str]) {
+  [keyword, ..] = words else return
+  if Kind.from_name(keyword) is some(kind) {
+    @wishes.append(parse_wishes(line, kind, words[1..]))
+  } else if keyword == "pitch" {
+    if @reference is not none { fail Problem.second_pitch }
+    @reference = parse_reference(words[1..])
+  } else {
+    fail Problem.unknown_word(keyword)
   }
-
-  lines.push(bytes[start..])
-  lines
 }
 
-fn is_line_end(char: Char) -> Bool {
-  char is '\n' | '\r' | '\u{b}' | '\u{c}' | '\u{85}' | '\u{2028}' | '\u{2029}'
-}
-
-// A saved sheet may begin with a mark, so where sheets were joined, any line may.
-fn without_byte_order_marks(content: [u8]) -> [u8] {
-  var rest = content
-  while rest.strip_prefix("\u{feff}") is some(after) { rest = after }
-  rest
-}
-
-// Returns what comes before a line's comment, and then the comment with its #. A # inside a word is
-// a sharp, so only one that begins a word starts a comment.
-fn cut_comment(content: Str) -> (Str, Str) {
-  var begins_word = true
-  for (at, char) in unicode.char_indices(content) {
-    if begins_word and char == '#' { return (content[..at], content[at..]) }
-    begins_word = char.is_space()
+fn refuse_stray_sharp(words: [Str], comment: [u8]) {
+  if words.last() is some(word) and looks_like_sharp(word, comment) {
+    fail Problem.stray_sharp(word)
   }
-
-  (content, "")
 }
 
 // Whether a comment is more likely the rest of the word before it, parted from it by a space.
-fn looks_like_sharp(word: Str, comment: Str) -> Bool {
-  word.bytes.last() is some('A'..='G')
-    and (unicode.trim(comment) == "#" or comment.starts_with("#-") or comment.starts_with("#="))
+fn looks_like_sharp(word: Str, comment: [u8]) -> Bool {
+  if word.bytes.last() is not some('A'..='G') { return false }
+
+  comment.starts_with("#-")
+    or comment.starts_with("#=")
+    or (comment.utf8() is some(text) and unicode.trim(text) == "#")
 }
 
 fn first_odd_char(words: [Str]) -> Char? {
