@@ -1,12 +1,12 @@
 // Words for the size of an error.
-import ./primes { Product, Term }
+import ./fraction { Fraction, PureRatio, pure_ratio }
 import ./ratio { Ratio }
 
-table Comma   | title: Str              | numerator: Term | denominator: Term {
-  pythagorean | "the Pythagorean comma" | 531_441         | 524_288
-  syntonic    | "the syntonic comma"    | 81              | 80
-  diesis      | "the diesis"            | 128             | 125
-  schisma     | "the schisma"           | 32_805          | 32_768
+table Comma   | title: Str              | ratio: PureRatio {
+  pythagorean | "the Pythagorean comma" | pure_ratio(531_441, 524_288)
+  syntonic    | "the syntonic comma"    | pure_ratio(81, 80)
+  diesis      | "the diesis"            | pure_ratio(128, 125)
+  schisma     | "the schisma"           | pure_ratio(32_805, 32_768)
 }
 
 // An error that would be shown as 0.00 cents still isn't pure, so it gets other words. They give no
@@ -41,9 +41,12 @@ pub fn describe(error: Ratio) -> Text {
 
 fn in_commas(error: Ratio) -> Text? {
   for comma in Comma.all {
-    part = error.as_power_of(Product.of(comma.numerator, comma.denominator)) else continue
+    part = error.as_power_of(fraction.in_primes(comma.ratio)) else continue
     count = part.numerator.abs()
-    if part.denominator > 1 { return "{count}/{part.denominator} of {comma.title}" }
+    if part.denominator > 1 {
+      return "{Fraction { ..part, numerator: count }} of {comma.title}"
+    }
+
     return if count == 1 { comma.title } else { "{count} times {comma.title}" }
   }
 

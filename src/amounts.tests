@@ -1,3 +1,5 @@
+import ./primes { Product, Term }
+
 fn error_of(numerator: Term, denominator: Term, root: ratio.Root = 1) -> Ratio {
   Ratio { product: Product.of(numerator, denominator), root }
 }

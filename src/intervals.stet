@@ -3,6 +3,7 @@ part proofs/intervals
 
 import unicode
 import ./amounts
+import ./fraction
 import ./keyboard { Interval, Note, circle_of_fifths, note_name }
 import ./meaning { Candidate, is_error, is_free, is_impossible, is_one, is_pure }
 import ./primes { Product }
@@ -17,8 +18,7 @@ table Family  | title: Str    | semitones: Note {
 }
 
 fn Family.pure(self) -> Product {
-  (numerator, denominator) = wishes.usual_ratio(@semitones) else panic("these have usual ratios")
-  Product.of(numerator, denominator)
+  fraction.in_primes(wishes.usual_ratio(@semitones) else panic("these have usual ratios"))
 }
 
 fn Family.aim(self, from: Note) -> Aim {

@@ -2,22 +2,22 @@
 part proofs/nearness
 
 import big
+import ./fraction { PureRatio }
 import ./keyboard { Note }
-import ./primes { Term }
 
 // Whether a ratio is less than half an equal semitone from this many of them. One that isn't
 // belongs to other keys, or is upside down. In 24th powers, half a semitone is exactly a factor
 // of 2.
-pub fn is_near(numerator: Term, denominator: Term, semitones: Note) -> Bool {
+pub fn is_near(ratio: PureRatio, semitones: Note) -> Bool {
   // Rule 6.
   claim result == every other: Int {
-    other == semitones or is_nearer(numerator, denominator, semitones, other)
+    other == semitones or is_nearer(ratio.numerator, ratio.denominator, semitones, other)
   }
 
-  proof nearest_is_within_half(numerator, denominator, semitones)
-  ratio = big.Nat.from_u64(numerator).pow(24)
-  keys = big.Nat.from_u64(denominator).pow(24).shl(2 * semitones)
-  ratio.compare(keys.shl(1)) < 0 and keys.compare(ratio.shl(1)) < 0
+  proof nearest_is_within_half(ratio.numerator, ratio.denominator, semitones)
+  written = big.Nat.from_u64(u64(ratio.numerator)).pow(24)
+  keys = big.Nat.from_u64(u64(ratio.denominator)).pow(24).shl(2 * semitones)
+  written.compare(keys.shl(1)) < 0 and keys.compare(written.shl(1)) < 0
 }
 
 // A ratio is nearer to one number of equal semitones than to another.

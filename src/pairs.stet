@@ -1,21 +1,15 @@
 // The pairs of notes whose beats a tuner can count.
 import ./distances { frequency, is_tied }
+import ./fraction { Fraction, lowest_terms }
 import ./keyboard { Interval, Note }
 import ./meaning { is_pure }
-import ./primes { Product }
-import ./ratio { lowest_terms }
 import ./reference { Reference }
 import ./tuning { Tuning }
 import ./wishes { Aim, Wish }
 
-pub type Harmonic = u32 where 1 <= it <= 10  // higher ones can't be heard well
-
-// The ratio of the right key to the left, in lowest terms, at which a pair has no beats.
-pub data Harmonics { numerator: Harmonic, denominator: Harmonic }
-
-pub Harmonics is Shown {
-  fn text(self) -> Text { "{@numerator}/{@denominator}" }
-}
+// The ratio of the right key to the left, in lowest terms, at which a pair has no beats. Harmonics
+// above the tenth can't be heard well.
+pub type Harmonics = Fraction where 1 <= it.numerator <= 10 and it.denominator <= 10
 
 // Beats in a hundred seconds. Any more than these are too fast to count.
 pub type Hundredths = Int where 1 <= it <= 1200
@@ -32,7 +26,7 @@ pub data Pair { from: Note, to: Note, ratio: Harmonics, beats: Beats }
 // Neither note is free, and (rule 3) the pair is pure just if it's exactly at its ratio.
 pub spec fn Pair.is_true_of(self, solved: Tuning, reference: Reference) -> Bool {
   keys = Interval { from: min(@from, @to), to: max(@from, @to) }
-  aim = Aim { interval: keys, pure: Product.of(@ratio.numerator, @ratio.denominator) }
+  aim = Aim { interval: keys, pure: fraction.in_primes(@ratio) }
   is_tied(reference.note, @from, solved)
     and is_tied(reference.note, @to, solved)
     and (@beats is :pure) == is_pure(aim, solved.granted)
@@ -63,10 +57,7 @@ fn pair_of(solved: Tuning, reference: Reference, left: Note, right: Note) -> Pai
   left_hertz = try frequency(solved, reference, left)
   right_hertz = try frequency(solved, reference, right)
   harmonics = try harmonics_of(left, right, solved.granted)
-  aim = Aim {
-    interval: Interval { from: left, to: right },
-    pure: Product.of(harmonics.numerator, harmonics.denominator),
-  }
+  aim = Aim { interval: Interval { from: left, to: right }, pure: fraction.in_primes(harmonics) }
 
   beats: Beats = if solved.is_pure(aim) {
     :pure
@@ -92,24 +83,20 @@ fn count(left_hertz: F64, right_hertz: F64) -> Beats? {
   :counted(try Hundredths.of(hundredths), right_hertz > left_hertz)
 }
 
-// Returns none if they're too high to hear.
-fn Harmonics.of(numerator: Int, denominator: Int) -> Harmonics? {
-  reduced = lowest_terms(numerator, denominator)
-  Harmonics {
-    numerator: try Harmonic.of(reduced.numerator),
-    denominator: try Harmonic.of(reduced.denominator),
-  }
+// Returns none if the harmonics are too high to hear.
+fn audible(numerator: Int, denominator: Int) -> Harmonics? {
+  Harmonics.of(lowest_terms(numerator, denominator))
 }
 
 // Returns the ratio that two keys are counted against, or none if they have none.
 fn harmonics_of(left: Note, right: Note, list: [Wish]) -> Harmonics? {
   keys = Interval { from: left, to: right }
   for wish in list {
-    (above, below) = wish.ratio
+    Fraction { numerator, denominator } = wish.ratio
     wished = if wish.aim.interval == keys {
-      Harmonics.of(above, below)
+      audible(numerator, denominator)
     } else if wish.aim.interval == Interval { from: right, to: left } {
-      Harmonics.of(2 * Int(below), above)  // It goes up past B, so it's turned over.
+      audible(2 * denominator, numerator)  // It goes up past B, so it's turned over.
     } else {
       none
     }
@@ -117,6 +104,6 @@ fn harmonics_of(left: Note, right: Note, list: [Wish]) -> Harmonics? {
     if wished is not none { return wished }
   }
 
-  (above, below) = try wishes.usual_ratio(keys.semitones())
-  Harmonics.of(above, below)
+  usual = try wishes.usual_ratio(keys.semitones())
+  audible(usual.numerator, usual.denominator)
 }

@@ -1,4 +1,5 @@
 // Exact frequency ratios, as primes raised to fractional powers.
+import ./fraction { Fraction, lowest_terms }
 import ./primes { Product, combine }
 
 // The `root`th root of `product`. One ratio can be written with different roots, so compare two by
@@ -6,19 +7,6 @@ import ./primes { Product, combine }
 pub data Ratio { product: Product, root: Root = 1 }
 
 pub type Root = Int where it > 0
-
-pub data Fraction { numerator: Int, denominator: Root }
-
-pub fn lowest_terms(numerator: Int, denominator: Int) -> Fraction {
-  common = numerator.gcd(denominator) * denominator.sign()
-  Fraction { numerator: numerator / common, denominator: denominator / common }
-}
-
-pub Fraction is Shown {
-  fn text(self) -> Text {
-    if @denominator == 1 { "{@numerator}" } else { "{@numerator}/{@denominator}" }
-  }
-}
 
 pub fn Ratio.is_one(self) -> Bool {
   claim result == every prime: Int { @product.power(prime) == 0 }
@@ -101,7 +89,7 @@ pub Ratio is Shown {
     factors = @product.primes().map(prime => {
       power = lowest_terms(@product.power(prime), @root)
       if power.denominator > 1 { return "{prime}^({power})" }
-      if power.numerator == 1 { "{prime}" } else { "{prime}^{power}" }
+      if power.numerator == 1 { "{prime}" } else { "{prime}^{power.numerator}" }
     })
 
     factors.join(" * ")

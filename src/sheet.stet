@@ -1,9 +1,10 @@
 // Reads a sheet of wishes. README.md describes the format.
 import unicode
+import ./fraction { PureRatio, pure_ratio }
 import ./keyboard { Interval, Note }
 import ./lines { Line }
 import ./nearness { is_near }
-import ./primes { Product, Term }
+import ./primes { Term }
 import ./reference { Hertz, Reference, concert_pitch }
 import ./wishes { Aim, Kind, Wish }
 
@@ -149,17 +150,15 @@ fn parse_chain(line: Int, kind: Kind, word: Str) -> List<Wish> {
     interval = Interval { from: parse_note(from), to: parse_note(to) }
     if interval.from == interval.to { fail Problem.same_key(name) }
 
-    (numerator, denominator) = if written_ratio is some(ratio) {
-      parse_ratio(ratio) else fail Problem.not_a_ratio(ratio)
+    ratio = if written_ratio is some(text) {
+      parse_ratio(text) else fail Problem.not_a_ratio(text)
     } else {
       wishes.usual_ratio(interval.semitones()) else fail Problem.needs_ratio(name)
     }
 
-    aim = Aim { interval, pure: Product.of(numerator, denominator) }
-    wish = Wish { line, kind, aim, ratio: (numerator, denominator), names: (from, to) }
-    if not is_near(numerator, denominator, interval.semitones()) {
-      fail Problem.wrong_size(wish.label())
-    }
+    aim = Aim { interval, pure: fraction.in_primes(ratio) }
+    wish = Wish { line, kind, aim, ratio, names: (from, to) }
+    if not is_near(ratio, interval.semitones()) { fail Problem.wrong_size(wish.label()) }
 
     found.push(wish)
   }
@@ -169,9 +168,9 @@ fn parse_chain(line: Int, kind: Kind, word: Str) -> List<Wish> {
 
 fn parse_note(name: Str) -> Note { keyboard.parse_note(name) else fail Problem.not_a_note(name) }
 
-fn parse_ratio(text: Str) -> (Term, Term)? {
+fn parse_ratio(text: Str) -> PureRatio? {
   (above, below) = text.cut('/')
-  (try parse_term(above), try parse_term(try below))
+  pure_ratio(try parse_term(above), try parse_term(try below))
 }
 
 fn parse_term(digits: Str) -> Term? { Term.of(try digits.parse_digits(10)) }

@@ -133,7 +133,7 @@ fn next_step(done: [Note], leftmost: Note, usable: [Pair]) -> Step {
 
 // The pair with the lowest rank is taken first.
 fn rank(pair: Pair, done: [Note]) -> (Int, Int, Int, Int) {
-  (speed(pair.beats), Int(pair.ratio.numerator), turn_of(pair.from, done), pair.to)
+  (speed(pair.beats), pair.ratio.numerator, turn_of(pair.from, done), pair.to)
 }
 
 fn speed(beats: Beats) -> Int {

@@ -1,15 +1,15 @@
+import ./fraction { Fraction }
 import ./helpers {
   Solutions, both_solutions, read_note, read_number, run_on, solvable_sheet, without_warnings,
 }
 import ./model
-import ./pairs { Harmonic, Harmonics }
 import ./reference { Hertz }
 import ./samples { meantone_at_415, werckmeister }
 import ./scale
 import ./steps_model
 
-fn pair(from: Note, to: Note, beats: Beats, numerator: Harmonic = 3) -> Pair {
-  Pair { from, to, ratio: Harmonics { numerator, denominator: 2 }, beats }
+fn pair(from: Note, to: Note, beats: Beats, numerator: Int = 3) -> Pair {
+  Pair { from, to, ratio: Fraction { numerator, denominator: 2 }, beats }
 }
 
 // The order in which notes 0 to 3 are set, beginning with 3.

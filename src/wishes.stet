@@ -1,6 +1,7 @@
 // What the musician asks for.
+import ./fraction { PureRatio, pure_ratio }
 import ./keyboard { Interval }
-import ./primes { Product, Term }
+import ./primes { Product }
 
 pub type Kind = pure | equal
 
@@ -13,7 +14,7 @@ pub data Wish {
   line: Int,
   kind: Kind,
   aim: Aim,
-  ratio: (Term, Term),  // the two numbers of the aim's pure ratio, as she wrote them
+  ratio: PureRatio,     // the aim's pure ratio, as she wrote it
   names: (Text, Text),  // the interval's two notes, in her own spelling
 }
 
@@ -21,7 +22,7 @@ pub data Wish {
 pub fn Wish.name(self) -> Text { "{@names.0}-{@names.1}" }
 
 // The same with its ratio, as in Ab-Eb=3/2.
-pub fn Wish.label(self) -> Text { "{@name()}={@ratio.0}/{@ratio.1}" }
+pub fn Wish.label(self) -> Text { "{@name()}={@ratio}" }
 
 pub spec fn Wish.shares_error_with(self, other: Wish) -> Bool {
   @kind == :equal and other.kind == :equal and @line == other.line
@@ -29,12 +30,12 @@ pub spec fn Wish.shares_error_with(self, other: Wish) -> Bool {
 
 // The pure ratio of an interval of this many semitones, if musicians agree on one. They don't for
 // seconds, sevenths or the tritone.
-pub table usual_ratio(semitones: keyboard.Note) -> (Term, Term)? {
-  3    => (6, 5)
-  4    => (5, 4)
-  5    => (4, 3)
-  7    => (3, 2)
-  8    => (8, 5)
-  9    => (5, 3)
+pub table usual_ratio(semitones: keyboard.Note) -> PureRatio? {
+  3    => pure_ratio(6, 5)
+  4    => pure_ratio(5, 4)
+  5    => pure_ratio(4, 3)
+  7    => pure_ratio(3, 2)
+  8    => pure_ratio(8, 5)
+  9    => pure_ratio(5, 3)
   else => none
 }
