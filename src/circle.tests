@@ -35,14 +35,15 @@ test "the model can't grant the circle, but can without any one member" (lines: 
 
   // Each wish is named by its position, since a line may name one interval twice.
   var list = sheet.parse(model.sheet_text(lines)).wishes
-  for at in 0..list.size { list[at].names.0 = "{at}" }
+  for at in 0..list.size { list[at].spelling.from = "{at}" }
 
   circle = find(list) else {
     expect model.solve(items) is not none
     return
   }
 
-  positions = circle.members.map(wish => wish.names.0.to_int() else panic("a name is a position"))
+  positions =
+    circle.members.map(wish => wish.spelling.from.to_int() else panic("a name is a position"))
   expect positions.is_sorted()
   members = positions.map(at => items[at])
   expect model.solve(members) is none

@@ -3,7 +3,7 @@ part proofs/intervals
 
 import unicode
 import ./amounts
-import ./fraction
+import ./fraction { PureRatio }
 import ./keyboard { Interval, Note, circle_of_fifths, note_name }
 import ./meaning { Candidate, is_error, is_free, is_impossible, is_one, is_pure }
 import ./primes { Product }
@@ -17,13 +17,13 @@ table Family  | title: Str    | semitones: Note {
   minor_third | "Minor third" | 3
 }
 
-fn Family.pure(self) -> Product {
-  fraction.in_primes(wishes.usual_ratio(@semitones) else panic("these have usual ratios"))
+fn Family.ratio(self) -> PureRatio {
+  wishes.usual_ratio(@semitones) else panic("these have usual ratios")
 }
 
-fn Family.aim(self, from: Note) -> Aim {
-  Aim { interval: Interval.above(from, @semitones), pure: @pure() }
-}
+fn Family.pure(self) -> Product { fraction.in_primes(@ratio()) }
+
+fn Family.aim(self, from: Note) -> Aim { Aim(Interval.above(from, @semitones), @ratio()) }
 
 // All twelve, in the order of the circle of fifths.
 fn Family.aims(self) -> List<Aim> {

@@ -26,7 +26,7 @@ pub data Pair { from: Note, to: Note, ratio: Harmonics, beats: Beats }
 // Neither note is free, and (rule 3) the pair is pure just if it's exactly at its ratio.
 pub spec fn Pair.is_true_of(self, solved: Tuning, reference: Reference) -> Bool {
   keys = Interval { from: min(@from, @to), to: max(@from, @to) }
-  aim = Aim { interval: keys, pure: fraction.in_primes(@ratio) }
+  aim = Aim(keys, @ratio)
   is_tied(reference.note, @from, solved)
     and is_tied(reference.note, @to, solved)
     and (@beats is :pure) == is_pure(aim, solved.granted)
@@ -57,7 +57,7 @@ fn pair_of(solved: Tuning, reference: Reference, left: Note, right: Note) -> Pai
   left_hertz = try frequency(solved, reference, left)
   right_hertz = try frequency(solved, reference, right)
   harmonics = try harmonics_of(left, right, solved.granted)
-  aim = Aim { interval: Interval { from: left, to: right }, pure: fraction.in_primes(harmonics) }
+  aim = Aim(Interval { from: left, to: right }, harmonics)
 
   beats: Beats = if solved.is_pure(aim) {
     :pure
@@ -92,7 +92,7 @@ fn audible(numerator: Int, denominator: Int) -> Harmonics? {
 fn harmonics_of(left: Note, right: Note, list: [Wish]) -> Harmonics? {
   keys = Interval { from: left, to: right }
   for wish in list {
-    Fraction { numerator, denominator } = wish.ratio
+    Fraction { numerator, denominator } = wish.aim.ratio
     wished = if wish.aim.interval == keys {
       audible(numerator, denominator)
     } else if wish.aim.interval == Interval { from: right, to: left } {

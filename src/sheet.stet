@@ -6,7 +6,7 @@ import ./lines { Line }
 import ./nearness { is_near }
 import ./primes { Term }
 import ./reference { Hertz, Reference, concert_pitch }
-import ./wishes { Aim, Kind, Wish }
+import ./wishes { Aim, Kind, Spelling, Wish }
 
 pub data Sheet { reference: Reference, wishes: List<Wish> }
 
@@ -145,19 +145,17 @@ fn parse_chain(line: Int, kind: Kind, word: Str) -> List<Wish> {
 
   var found = List<Wish>()
   for step in 1..names.size {
-    (from, to) = (names[step - 1], names[step])
-    name = "{from}-{to}"
-    interval = Interval { from: parse_note(from), to: parse_note(to) }
-    if interval.from == interval.to { fail Problem.same_key(name) }
+    spelling = Spelling { from: names[step - 1], to: names[step] }
+    interval = Interval { from: parse_note(spelling.from), to: parse_note(spelling.to) }
+    if interval.from == interval.to { fail Problem.same_key("{spelling}") }
 
     ratio = if written_ratio is some(text) {
       parse_ratio(text) else fail Problem.not_a_ratio(text)
     } else {
-      wishes.usual_ratio(interval.semitones()) else fail Problem.needs_ratio(name)
+      wishes.usual_ratio(interval.semitones()) else fail Problem.needs_ratio("{spelling}")
     }
 
-    aim = Aim { interval, pure: fraction.in_primes(ratio) }
-    wish = Wish { line, kind, aim, ratio, names: (from, to) }
+    wish = Wish { line, kind, aim: Aim(interval, ratio), spelling }
     if not is_near(ratio, interval.semitones()) { fail Problem.wrong_size(wish.label()) }
 
     found.push(wish)

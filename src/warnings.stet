@@ -31,9 +31,10 @@ fn usual_hertz(key: Int) -> F64 {
 pub fn mix_warnings(list: [Wish]) -> Text {
   var text = ""
   for mix in mixes(list) {
-    (first, second) = (list[mix.first], list[mix.second])
-    text += "Warning: line {first.line} mixes {first.name()} with {second.name()}. Intervals go up, "
-      + "so narrowing {second.name()} widens {second.names.1}-{second.names.0}.\n"
+    line = list[mix.first].line
+    (first, second) = (list[mix.first].spelling, list[mix.second].spelling)
+    text += "Warning: line {line} mixes {first} with {second}. Intervals go up, "
+      + "so narrowing {second} widens {second.to}-{second.from}.\n"
   }
 
   text

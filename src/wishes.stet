@@ -1,28 +1,38 @@
 // What the musician asks for.
 import ./fraction { PureRatio, pure_ratio }
 import ./keyboard { Interval }
-import ./primes { Product }
+import ./primes { Product, Term }
 
 pub type Kind = pure | equal
 
 // An interval, and the ratio at which it's pure. Its *error* is its size divided by that ratio.
-pub data Aim { interval: Interval, pure: Product }
+pub type Aim {
+  pub readonly interval: Interval,
+  pub readonly ratio: PureRatio,  // as it was written, so not always in lowest terms
+  pub readonly pure: Product,     // the same in primes, kept since large numbers are slow to split
+}
+
+// Other modules can neither make an Aim another way nor change one, so its two forms always agree.
+pub fn Aim.new(interval: Interval, ratio: PureRatio) -> Aim {
+  claim result.interval == interval and result.ratio == ratio
+  claim result.pure == Product.of(Term(ratio.numerator), Term(ratio.denominator))
+
+  Aim { interval, ratio, pure: fraction.in_primes(ratio) }
+}
+
+// An interval's two notes in her own spelling, as in Ab-Eb.
+pub data Spelling { from: Text, to: Text }
+
+pub Spelling is Shown {
+  fn text(self) -> Text { "{@from}-{@to}" }
+}
 
 // A wish about one interval. A `pure` wish wants no error, and an `equal` one wants the same error
 // as the other `equal` wishes on its line.
-pub data Wish {
-  line: Int,
-  kind: Kind,
-  aim: Aim,
-  ratio: PureRatio,     // the aim's pure ratio, as she wrote it
-  names: (Text, Text),  // the interval's two notes, in her own spelling
-}
+pub data Wish { line: Int, kind: Kind, aim: Aim, spelling: Spelling }
 
-// The interval in her own spelling, as in Ab-Eb.
-pub fn Wish.name(self) -> Text { "{@names.0}-{@names.1}" }
-
-// The same with its ratio, as in Ab-Eb=3/2.
-pub fn Wish.label(self) -> Text { "{@name()}={@ratio}" }
+// The interval with its ratio, as in Ab-Eb=3/2.
+pub fn Wish.label(self) -> Text { "{@spelling}={@aim.ratio}" }
 
 pub spec fn Wish.shares_error_with(self, other: Wish) -> Bool {
   @kind == :equal and other.kind == :equal and @line == other.line
