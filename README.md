@@ -1,21 +1,89 @@
 # temper
 
-Solves a twelve-note organ tuning from the intervals that you want pure or equally narrowed, and
-shows where the leftover error must go.
+temper helps you plan how an organ should be tuned. You say which intervals you want pure, and which
+should be out of tune by the same amount. It works out all twelve notes exactly, or shows you why
+your wishes can't all hold.
+
+An interval is *pure* if its frequencies are in a simple ratio, such as 3/2 for a fifth. No keyboard
+can have every interval pure. Going up twelve fifths has to bring you back to the same key, seven
+octaves higher, but twelve pure fifths overshoot it by 23.46 cents, where a cent is a hundredth of an
+equal-tempered semitone. That's the *leftover error*. Octaves always stay pure, so the fifths have to
+take it up between them, and a tuning is a choice of where it goes.
+
+## An example
+
+The file examples/werckmeister.txt is a *sheet* of wishes. It asks for four fifths to share the
+leftover error equally, and for the other eight to be pure:
+
+    # Werckmeister III: four fifths share the error, and the other eight are pure.
+    equal C-G-D-A B-F#
+    pure A-E-B
+    pure F#-C#-G#-Eb-Bb-F-C
+
+From the project's folder, build the program and give it that sheet:
 
     stet build -o tmp/temper
-    tmp/temper examples/meantone.txt
-    tmp/temper --beats examples/werckmeister.txt
-    tmp/temper --meter examples/werckmeister.txt
-    echo 'pure C-E-G#-C' | tmp/temper
+    tmp/temper examples/werckmeister.txt
+
+It prints this report:
+
+    A is 440 Hz. Exact forms and cents are from C.
+
+    Note  Exact form         Cents      Hz
+    C     1                   0.00  263.40
+    C#    2^8 * 3^-5         90.22  277.50
+    D     2^(13/2) * 3^-4   192.18  294.33
+    Eb    2^5 * 3^-3        294.13  312.18
+    E     2^(33/4) * 3^-5   390.22  330.00
+    F     2^2 * 3^-1        498.04  351.21
+    F#    2^10 * 3^-6       588.27  369.99
+    G     2^(15/4) * 3^-2   696.09  393.77
+    G#    2^7 * 3^-4        792.18  416.24
+    A     2^(41/4) * 3^-6   888.27  440.00
+    Bb    2^4 * 3^-2        996.09  468.27
+    B     2^(29/4) * 3^-4  1092.18  495.00
+
+    Cents from pure, where + is wide and - is narrow:
+
+    From  Fifth  Major third  Minor third
+    Eb     pure       +15.64       -21.51
+    Bb     pure        +9.78       -21.51
+    F      pure        +3.91       -21.51
+    C     -5.87        +3.91       -21.51
+    G     -5.87        +9.78       -15.64
+    D     -5.87        +9.78        -9.78
+    A      pure       +15.64        -3.91
+    E      pure       +15.64        -9.78
+    B     -5.87       +15.64       -15.64
+    F#     pure       +21.51       -15.64
+    C#     pure       +21.51       -15.64
+    G#     pure       +21.51       -15.64
+
+    Twelve fifths make exactly seven octaves, so together they're
+    23.46 cents narrow (the Pythagorean comma). Each one's part of that:
+      5.87 cents narrow (1/4 of the Pythagorean comma):
+        C-G G-D D-A B-F#
+      pure:
+        Eb-Bb Bb-F F-C A-E E-B F#-C# C#-G# G#-Eb
+
+    The errors that you asked to share:
+      line 2: each 5.87 cents narrow (1/4 of the Pythagorean comma)
+
+    The worst intervals:
+      Fifth, 5.87 cents narrow (1/4 of the Pythagorean comma):
+        C-G G-D D-A B-F#
+      Major third, 21.51 cents wide (the syntonic comma):
+        F#-Bb C#-F G#-C
+      Minor third, 21.51 cents narrow (the syntonic comma):
+        Eb-F# Bb-C# F-G# C-Eb
+
+So each of the four fifths is 5.87 cents narrow, and the price is three major thirds that are 21.51
+cents wide. To set this tuning on an organ, add `--beats` for an order of work by ear, or `--meter`
+for the settings of an electronic tuner. Both are described below.
 
 ## Writing wishes
 
-Put your wishes in a text file, or send them to standard input. This is quarter-comma meantone:
-
-    equal Eb-Bb-F-C-G-D-A-E-B-F#-C#-G#   # eleven fifths share the error
-    pure C-E
-    pitch A 415
+Put your wishes in a text file, or send them to standard input. There are three kinds of line:
 
 | Write | To say |
 |-|-|
@@ -43,27 +111,26 @@ Put your wishes in a text file, or send them to standard input. This is quarter-
   spaces, thin spaces and their like count as plain ones. A zero-width space, or an en dash for `-`,
   is refused, and the message ends by naming it, as in `(the line has U+2013)`.
 
-## What you get
+## Reading the report
 
-First comes each note's exact form, with its approximate size and frequency:
+The first table gives each note's exact form, which is its ratio to the note that the table is
+measured from, written as primes raised to powers. Its cents and its frequency are rounded.
 
-    Note  Exact form        Cents      Hz
-    C     1                  0.00  248.23
-    C#    2^-4 * 5^(7/4)    76.05  259.37
-    D     2^-1 * 5^(1/2)   193.16  277.53
+Then the report shows how far each fifth and third is from pure, which fifths carry the leftover
+error, the amount that each `equal` line came to, and the worst intervals.
 
-Then come how far each fifth and third is from pure, which fifths carry the leftover error, the
-amount that each `equal` line came to, and the worst intervals. Fifths and thirds are always judged
-against 3/2, 5/4 and 6/5 there, so a third that you made pure at 7/6 is shown as narrow, and may be
-listed as the worst. Only the amount for an `equal` line is measured from your own ratios.
+Fifths and thirds are always judged against 3/2, 5/4 and 6/5 there, so a third that you made pure at
+7/6 is shown as narrow, and may be listed as the worst. Only the amount for an `equal` line is
+measured from your own ratios.
 
-The note whose pitch is given is the *reference*. A note is marked `free`, and gets no pitch, if
-your wishes don't fix its distance from the reference (try examples/unfinished.txt). If they do tie
-it to a lower free note, it's shown as a multiple of that note.
+The note whose pitch is given is the *reference*. Two notes are *tied* if your wishes fix the
+distance between them. A note that isn't tied to the reference is marked `free`, and gets no pitch
+(try examples/unfinished.txt). If it's tied to a lower free note, it's shown as a multiple of that.
 
-If your wishes can't all hold, you get the circle of those that are to blame, and how far it is from
-closing (try examples/impossible.txt). If there are several circles, you get one of those that close
-earliest in the sheet, which needn't be the shortest.
+If your wishes can't all hold, you get the *circle* of those that are to blame in place of the
+report, and how far it is from closing (try examples/impossible.txt). A circle closes at its last
+wish. If there are several, you get one of those that close earliest in the sheet, which needn't be
+the shortest.
 
 The exit code is 0 for a tuning, even with free notes, 1 for a circle, 2 for input that can't be
 read, and 3 if the output couldn't be written. A pipe that's closed early, as by `head`, gives 141.
@@ -83,12 +150,16 @@ output of `--beats` and `--meter`. A circle or a refused sheet gets none. They c
   a four-foot rank, but gives twice the beat rates that you'd want at middle C.
 - An `equal` line has two intervals whose semitones differ and add up to twelve, such as a fifth and
   a fourth. For the fifths below C, write `Eb-Bb-F-C`, and not `C-F-Bb-Eb`. Such a line is warned of
-  once, whatever its ratios, and even if its error is free or nothing.
-- Your wishes make two notes meet or cross, however slightly.
+  once, whatever its ratios, and even if its error is free or nothing. Reading from the left, the
+  warning stops at the first interval that completes such a pair, and pairs it with the first one
+  that fits. So `equal C-E D-A C-G C-F C-Ab` is said to mix D-A with C-F.
+- Your wishes make two notes meet or cross, however slightly. Each note is compared with the nearest
+  one to its right that it's tied to.
 
 ## The tuner's sheet
 
-With `--beats`, you get an order of work for tuning by ear, in place of the report:
+With `--beats`, you get an order of work for tuning by ear, in place of the report. For the example
+above, the steps begin like this:
 
     Set A to 440.00 Hz
     Set E from A, 4/3: pure
@@ -116,7 +187,7 @@ Circles, mistakes and exit codes are the same as without `--beats`.
 ## Offsets for a meter
 
 With `--meter`, you get the settings for an electronic tuner, in place of the report. There's a line
-for each key from C to B:
+for each key from C to B, and the example's list begins like this:
 
     Set the meter to A = 440.00 Hz. Offsets are in cents from equal temperament.
 
@@ -135,88 +206,96 @@ for each key from C to B:
 Circles, mistakes and exit codes are the same as without `--meter`. Giving both `--meter` and
 `--beats` is refused, with exit code 2.
 
-## What's proved, and what's tested
+## What's proved
 
-The rules below are proved for any list of wishes. They're about the exact ratios and lists that the
-command works out, and not about reading your sheet or printing the answer, unless they say so. A
-tuning *grants* your wishes if they all hold in it, as src/meaning.stet sets down.
+Stet's prover has checked the statements below for any list of wishes. Unless they say otherwise,
+they're about the exact ratios and lists that the program works out, and not about reading your sheet
+or printing the answer. What it means for a wish to hold is set down in src/meaning.stet.
 
 **The tuning**
-- Pure wishes have no error, and those that share the error have exactly the same one, unless it's
-  free for all of them.
-- An interval and its inversion make exactly an octave. If all twelve fifths are fixed, their ratios
-  make exactly seven octaves.
-- An interval gets a ratio only if it has that ratio in every tuning that grants the wishes.
+- An interval that you wished pure has no error. The intervals on an `equal` line have exactly the
+  same error, unless it's free for all of them.
+- An interval and its inversion, such as C-G and G-C, make exactly an octave. If all twelve fifths
+  are fixed, they make exactly seven octaves.
+- An interval gets a ratio only if it has that ratio in every tuning in which your wishes hold.
 - An interval or a note is free just if it can be moved without breaking a wish.
-- A note's exact form is the distance that the wishes force between it and the note that the table
+- A note's exact form is the distance that your wishes force between it and the note that the table
   is measured from. A free note that's tied to lower ones gets its distance from the lowest of them.
 
 **The errors**
-- The numbers of a ratio are split into real primes, which multiply back to them.
-- An interval is called pure, in the table or in the list of fifths, just if the wishes force it to
+- The two numbers of a ratio are split into real primes, which multiply back to them.
+- An interval is called pure, in the table or in the list of fifths, just if your wishes force it to
   exactly the usual ratio.
-- Every fifth is listed as free or under its own exact error. What's left for the free fifths is
-  what their errors come to together, however they're tuned.
-- Each `equal` line is given the error of every interval on it, measured from your own ratios.
-- Some fifth is listed as the worst unless all the fixed ones are pure. Those listed are exactly as
-  far from pure as each other, and no exact tie is left out. The same goes for each kind of third.
-  That they're the furthest from pure is only tested.
-
-**The warnings**
-- An `equal` line is picked for a warning just if two of its intervals have semitones that differ and
-  add up to twelve. It's picked once, in the sheet's order, with its first interval that has such a
-  partner before it, and that one's earliest partner.
-- To find crossed notes, each is compared with the nearest one to its right that it's tied to. Which
-  of the two is higher is only tested.
-- The warning about the pitch is only tested. So is that the report, `--beats` and `--meter` give the
-  same warnings, and that a warning changes no figure.
+- Every fifth is listed as free or under its own exact error. The amount that's left for the free
+  fifths is what their errors come to together, however they're tuned.
+- The amount for an `equal` line is the error of every interval on it, measured from your own ratios.
+- Some fifth is listed as the worst, unless all the fixed ones are pure. The fifths that are listed
+  are exactly as far from pure as each other, and no other that's just as far is left out. The same
+  goes for each kind of third.
 
 **The circle**
-- A circle is found, and the command chooses exit code 1 and not 0, just if the wishes can't all
-  hold. It's made of your own wishes, it can't hold, and it can if any one of them is left out.
-- No circle closes earlier in the sheet.
+- The program finds a circle, and chooses exit code 1 in place of 0, just if your wishes can't all
+  hold.
+- The circle is made of your own wishes. They can't all hold, but they can if any one is left out.
+- No other circle closes earlier in the sheet.
 - The amount by which it misses is how far its last wish is from being pure, or from its share of
   the error, whenever the others hold. That amount is never zero.
 
+**The warnings**
+- An `equal` line is picked for a warning just if two of its intervals have semitones that differ and
+  add up to twelve. Such lines are picked once each, in the sheet's order, and the two intervals
+  that are picked to be named are the ones described under Warnings.
+- In looking for crossed notes, the note that's picked to compare with another is the nearest one to
+  its right that it's tied to.
+
 **The tuner's sheet**
-- The steps begin with the note whose pitch is given. They set every note that isn't free exactly
-  once, and no free note.
-- A step and its checks compare its new note only with notes that earlier steps have set.
-- A pair in a step or a check is called pure just if the wishes force it to exactly its ratio.
-- That following the steps gives the frequencies in the report is only tested. So are each pair's
-  ratio and rate, whether to raise or lower, which step comes next, that a note is set by ear
-  whenever it can be, and that no check is left out.
+- The steps begin with the reference. They set every note that isn't free exactly once, and they set
+  no free note.
+- A step and its checks compare the new note only with notes that earlier steps have set.
+- A pair in a step or a check is called pure just if your wishes force it to exactly its ratio.
 
 **The meter**
 - A note gets an offset just if neither it nor A is free. Free notes, and no others, are marked free.
 - Before it's turned into cents, an offset is the exact distance from the key's equal-tempered pitch,
-  counted from A, to the pitch that the wishes force. A's own offset is exactly zero.
-- That a meter set as shown gives the frequencies in the report is only tested. So are the first
-  line, which gives A's frequency or says that the meter can't be set, and that the frequency on the
-  `pitch` line changes no offset.
+  counted from A, to the pitch that your wishes force. A's own offset is exactly zero.
 
 **Input and output**
 - A written ratio passes the half-semitone limit just if it's nearer to the step between its keys
   than to any other number of semitones.
 - If the output or the help can't be written, other than at a closed pipe, the exit code is 3.
 
-**Only tested, for all of the above**
-- Reading your wishes and your pitch, holding each step of a chain to the half-semitone limit, and
-  handing what was read to the solver.
-- That a comment changes nothing, whatever bytes it holds, unless it's refused as a likely sharp.
-- The usual ratios, which keys make a fifth or a third, and the names of the commas.
-- Every figure in cents or Hz, with its sign and rounding, and which of two ratios is larger.
-- Printing: turning each result into text, the order of each list, and putting each result on the
-  right line of the output that you asked for.
-- That the command really exits with 0, 1 or 2 when it should.
+No proof says that the program finishes. Three more things aren't proved, but are checked on every
+run: that the solver's divisions come out whole, that its numbers don't overflow, and that a note
+with a frequency also has an exact form. If one of those failed, the program would stop with an
+error.
 
-The tests use historical tunings and ratios too close for floats to tell apart. They check that every
-wish is read from random sheets with comments, byte order marks and every kind of space and line end.
-They also read back the report on random wishes, and compare it with a separate, plain solver. The
-tuner's sheet is compared with a plain model too, and is followed step by step to the report's
-frequencies. The meter's offsets are compared with the plain solver, and turned back into those
-frequencies.
+## What's only tested
 
-No proof says that the command finishes. That the solver's divisions come out whole, that its numbers
-don't overflow, and that a note with a frequency also has an exact form, is checked on every run. If
-one of those failed, the command would stop with an error.
+- **Reading the sheet.** Tests check that your wishes and your pitch are read and handed to the
+  solver, and that each step of a chain is held to the half-semitone limit. They check that a comment
+  changes nothing, whatever bytes it holds, unless it's refused as a likely sharp.
+- **Facts about music.** The usual ratios, which keys make a fifth or a third, and the names of the
+  commas are only tested.
+- **Sizes.** Every figure in cents or Hz is only tested, with its sign and its rounding. So is which
+  of two ratios is larger, and with it that the intervals listed as the worst are the furthest from
+  pure.
+- **The warnings.** The warning about the pitch is only tested, and so is which of two notes is the
+  higher. Tests also check that the report, `--beats` and `--meter` give the same warnings, and that
+  a warning changes no figure.
+- **The tuner's sheet.** Tests check that following the steps gives the frequencies in the report.
+  They check each pair's ratio and rate, whether to raise or lower, which step comes next, that a
+  note is set by ear whenever it can be, and that no check is left out.
+- **The meter.** Tests check that a meter set as shown gives the frequencies in the report, and that
+  the frequency on the `pitch` line changes no offset. They also check the first line, which gives
+  A's frequency or says that the meter can't be set.
+- **Printing and exiting.** Turning each result into text, the order of each list, and putting each
+  result on the right line of the output that you asked for are only tested. So is that the program
+  really exits with 0, 1 or 2 when it should.
+
+The tests use historical tunings, ratios that are too close for floats to tell apart, and random
+sheets with comments, byte order marks and every kind of space and line end. On random wishes, they
+compare the report and the meter's offsets with a separate, plain solver (src/model.tests), and the
+tuner's sheet with a plain model of its own (src/steps_model.tests).
+
+To check all of this, run `stet prove --thorough`, and then `stet test --thorough --scripts`.
+NOTES.md has the rules that must always hold, and the finer ones that this page leaves out.

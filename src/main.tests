@@ -18,6 +18,21 @@ test "wishes come from a file or from standard input" with scenarios {
   })
 }
 
+const readme: [u8] = embed "../README.md"
+const example: [u8] = embed "../examples/werckmeister.txt"
+
+// Text as README.md shows it, in an indented block between blank lines.
+fn as_block(text: Str) -> Text {
+  "\n\n{text.lines().map(line => if line.is_empty() { "\n" } else { "    {line}\n" }).join("")}\n"
+}
+
+test "the example in README.md runs as shown" with scenarios {
+  with_tool(() => {
+    expect readme.contains(as_block(example.utf8_lossy()))
+    expect readme.contains(as_block(run_command("", input: example).stdout))
+  })
+}
+
 test "free notes aren't a failure" with scenarios {
   with_tool(() => {
     result = run_command("")
